@@ -1,0 +1,18 @@
+test "the score counts the rejections, and suspends at the threshold" (outcomes: List<Outcome>) {
+  threshold = each(1..=4)
+  var standing = Standing {}
+  for outcome in outcomes { standing = standing.after(outcome, threshold) }
+
+  rejections = outcomes.count(outcome => outcome is :rejected)
+  expect standing.bounce_score == rejections
+  expect (standing.status is :suspended) == (rejections >= threshold)
+}
+
+test "a lowered threshold suspends only those who have reached it" {
+  expect Standing { bounce_score: 3 }.held_to(2) == Standing { status: :suspended, bounce_score: 3 }
+  expect Standing { bounce_score: 1 }.held_to(2) == Standing { bounce_score: 1 }
+}
+
+test "someone who left while a copy was on its way stays unsubscribed" {
+  expect Standing { status: :unsubscribed }.after(:rejected, 1).status is :unsubscribed
+}
