@@ -1,0 +1,99 @@
+// The life of a delivery, which is one subscriber's copy of one post.
+import json { Json }
+import sql { Row }
+import ./outcome { Outcome }
+
+// An attempt can only start from `waiting`. It's saved as `sending` before the relay is called.
+pub type Status =
+  | waiting
+  | sending
+  | accepted
+  | bounced
+  | in_review  // Nobody knows whether its last attempt arrived.
+  | given_up   // Its last try was deferred too.
+  | skipped    // Its subscriber was suspended or had left when its turn came.
+
+pub Status is Json, Row
+
+type Count = Int where it >= 0
+
+// `attempts` counts those that have begun. `due_at` is when the courier next has to look at it.
+pub data Progress { status: Status, attempts: Count, deferrals: Count, due_at: Moment? }
+pub Progress is Row
+
+pub type Event =
+  | start
+  | postpone  // Another copy is on its way to the same subscriber.
+  | skip
+  | end(Outcome)
+
+// The gap after the first deferral, the second and so on. They add up to three and a half days.
+const gaps: [Duration] = [5m, 10m, 20m, 40m, 80m, 160m, 320m, 640m, 1280m, 2560m]
+
+const postponement = 2s
+
+pub proof fn gaps_grow() {
+  claim gaps[0] > 0s
+  claim every i in 1..gaps.size { gaps[i] > gaps[i - 1] }
+}
+
+// Returns the progress after an event, or none if that event can't happen to it now.
+pub fn Progress.after(self, event: Event, now: Moment) -> Progress? {
+  // An accepted delivery is final.
+  claim if @status is :accepted { result is none }
+
+  // A delivery in review stays there.
+  claim if @status is :in_review { result is none }
+
+  // An attempt starts only from `waiting`, and is counted.
+  claim if result is some(next) and next.status is :sending {
+    @status is :waiting and event is :start and next.attempts == @attempts + 1
+  }
+
+  // Once an attempt has started, only its deferral leads to another.
+  claim if result is some(next) and next.status is :waiting and @status is not :waiting {
+    @status is :sending and event is :end(:deferred)
+  }
+
+  // Every attempt can be started and ended, and an unknown outcome goes to review.
+  claim if @status is :waiting and event is :start {
+    result is some(next) and next.status is :sending
+  }
+
+  claim if @status is :sending and event is :end(outcome) {
+    result is some(next)
+      and (next.status is :accepted) == (outcome is :accepted)
+      and (next.status is :bounced) == (outcome is :rejected)
+      and (next.status is :in_review) == (outcome is :unknown)
+  }
+
+  // Each of the first ten deferrals is tried again after the next gap, and the eleventh isn't.
+  claim if @status is :sending and event is :end(:deferred) and result is some(next) {
+    next.deferrals == @deferrals + 1
+      and (if next.deferrals <= 10 {
+        next.status is :waiting and next.due_at == some(now + gaps[@deferrals])
+      } else {
+        next.status is :given_up
+      })
+  }
+
+  match (@status, event) {
+    // It stays due, so that it's found again if the server dies during the attempt.
+    (:waiting, :start) => Progress { ..self, status: :sending, attempts: @attempts + 1 }
+    (:waiting, :postpone) => Progress { ..self, due_at: now + postponement }
+    (:waiting, :skip) => @ended_as(:skipped)
+    (:sending, :end(:accepted)) => @ended_as(:accepted)
+    (:sending, :end(:rejected)) => @ended_as(:bounced)
+    (:sending, :end(:unknown)) => @ended_as(:in_review)
+    (:sending, :end(:deferred)) => @deferred(now)
+    else => none
+  }
+}
+
+fn Progress.ended_as(self, status: Status) -> Progress { Progress { ..self, status, due_at: none } }
+
+fn Progress.deferred(self, now: Moment) -> Progress {
+  counted = Progress { ..self, deferrals: @deferrals + 1 }
+  gap = gaps.get(@deferrals) else return counted.ended_as(:given_up)
+  Progress { ..counted, status: :waiting, due_at: now + gap }
+}
