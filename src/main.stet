@@ -14,6 +14,7 @@ import ./database
 import ./moderators { accounts, admin_role }
 
 fn add_routes(edit router: http.Router<Text>) {
+  router.ignore_idempotency_keys()  // The state of its row stops any write from being done twice.
   moderators.add_routes(edit router)
   router.health("/healthz", () => true)
 }
