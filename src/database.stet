@@ -14,5 +14,16 @@ pub Migrations is db.Schema {
     members_sql.create_table,
     session_sql.create_table,
     idempotency_sql.create_table,
+    db.step(
+      "create_subscriber",
+      """
+        create table subscriber (
+          id bigserial primary key,
+          address text not null,
+          mailbox text not null unique generated always as (lower(address collate "C")) stored,
+          status text not null default 'active',
+          bounce_score bigint not null default 0 check (bounce_score >= 0))
+        """,
+    ),
   ]
 }

@@ -12,10 +12,12 @@ import server/session
 import server/session_sql
 import ./database
 import ./moderators { accounts, admin_role }
+import ./subscribers
 
 fn add_routes(edit router: http.Router<Text>) {
   router.ignore_idempotency_keys()  // The state of its row stops any write from being done twice.
   moderators.add_routes(edit router)
+  subscribers.add_routes(edit router)
   router.health("/healthz", () => true)
 }
 
