@@ -1,0 +1,142 @@
+// Reads an incoming mail, and turns it into the message that the list would send.
+import codec
+import json { Json }
+import sha256
+import smtp
+import zone
+import extra/mime
+
+// `bytes` is both what a moderator reviews and what each subscriber is sent. A mail that's handed
+// to us twice has the same `fingerprint` both times.
+pub data Message {
+  sender_name: Text,
+  sender_address: Text,
+  subject: Text,
+  fingerprint: Text,
+  bytes: List<u8>,
+}
+
+// Mail programs differ in how they read these, so a subscriber could be shown something that the
+// moderator wasn't.
+pub type Unreadable = malformed(mime.RecoverableError) | repeated_header | no_single_sender
+
+const single_headers: [Str] = ["subject", "content-type", "content-transfer-encoding"]
+
+// These are about the mail's journey to us, name hidden recipients, or would have every subscriber
+// send a receipt. The other headers stay as they are, so that the author's DKIM signature holds.
+const dropped_headers: [Str] = [
+  "bcc", "resent-bcc", "return-path", "delivered-to", "x-original-to", "errors-to",
+  "return-receipt-to", "disposition-notification-to", "precedence",
+]
+
+// Other headers are left out of the fingerprint, since each server on the way adds its own.
+const identifying_headers: [Str] = ["message-id", "from", "date", "subject", "content-type"]
+
+pub fn read(incoming: [u8], list: smtp.Address, now: Moment) -> Message {
+  normalized = with_crlf(incoming)
+  (mail, problems) = mime.parse(normalized, mime.Limits {})
+  if problems.first() is some(problem) { fail Unreadable.malformed(problem) }
+  if single_headers.any(name => mail.headers.get_all(name).size > 1) {
+    fail Unreadable.repeated_header
+  }
+
+  sender = sender_of(mail.headers) else fail Unreadable.no_single_sender
+  fingerprint = fingerprint_of(mail)
+  Message {
+    sender_name: printable(sender.name),
+    sender_address: sender.address,
+    subject: printable(mail.headers.get_text("subject") else ""),
+    bytes: concat([header_for_list(mail.headers, list, fingerprint, now), "\r\n", mail.body]),
+    fingerprint,
+  }
+}
+
+// SMTP ends every line this way. Doing it before the mail is parsed means that a lone CR can't
+// become a new header or a new part after the moderator has looked.
+fn with_crlf(bytes: [u8]) -> List<u8> {
+  var lines = bytes.replace("\r\n", "\n").replace("\r", "\n").replace("\n", "\r\n")
+  if not lines.ends_with("\r\n") { lines.extend("\r\n") }
+  lines
+}
+
+fn sender_of(headers: mime.Headers) -> mime.Mailbox? {
+  [value] = headers.get_all("from") else return none
+  mailboxes = mime.parse_mailboxes_strict(value) catch _ { return none }
+  [sender] = mailboxes else return none
+  _ = try smtp.Address.parse_international(sender.address)
+  sender
+}
+
+// The body counts too, so that a different post isn't lost because it reuses a Message-ID.
+fn fingerprint_of(mail: mime.Part) -> Text {
+  var hash = sha256.Sha256.new()
+  for name in identifying_headers {
+    hash.add(mail.headers.get(name) else [])
+    hash.add("\n")
+  }
+
+  hash.add(mail.body)
+  codec.hex(hash.digest())
+}
+
+fn header_for_list(
+  headers: mime.Headers,
+  list: smtp.Address,
+  fingerprint: Str,
+  now: Moment,
+) -> List<u8> {
+  var out = List<u8>()
+  for field in headers.fields() {
+    name = field.name.lower_ascii()
+    if not (dropped_headers.has(name) or name.starts_with("list-")) { out.extend(field.raw) }
+  }
+
+  list_id = list.as_str().replace("@", ".")
+  out.extend("List-Id: <{list_id}>\r\nList-Post: <mailto:{list.as_str()}>\r\nPrecedence: list\r\n")
+
+  // Otherwise the relay would give each copy its own, and a mailbox couldn't spot a resent one.
+  if headers.get("message-id") is none { out.extend("Message-ID: <{fingerprint}@{list_id}>\r\n") }
+  if headers.get("date") is none {
+    out.extend("Date: {zone.format("%a, %d %b %Y %T %z", now)}\r\n")
+  }
+
+  out
+}
+
+// An encoded word can hold any character, including a NUL, which Postgres can't store.
+fn printable(text: Str) -> Text {
+  var shown = ""
+  for char in text.chars {
+    shown.push_char(if char.is_unsafe_to_print() { ' ' } else { char })
+  }
+
+  shown
+}
+
+// What a message says. It has both versions of the text, since they needn't agree.
+pub data Content { text: Text, html: Text, attachments: List<Attachment> }
+pub Content is Json
+pub data Attachment { name: Text?, content_type: Text, size: Int }
+
+// Takes a Message's bytes, whose structure `read` has checked.
+pub fn content_of(bytes: [u8]) -> Content {
+  (mail, _) = mime.parse(bytes, mime.Limits {})
+  Content {
+    text: text_of(mail, "text/plain"),
+    html: text_of(mail, "text/html"),
+    attachments: mail.attachments().map(part => Attachment {
+      name: part.headers.file_name(),
+      content_type: part.headers.content_type(),
+      size: part.decoded_body_lossy().size,
+    }),
+  }
+}
+
+fn text_of(mail: mime.Part, content_type: Str) -> Text {
+  var texts = List<Text>()
+  for part in mail.body_parts(content_type) {
+    if part.headers.content_type() == content_type { texts.push(part.text_lossy()) }
+  }
+
+  texts.join("\n")
+}

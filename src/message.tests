@@ -1,0 +1,110 @@
+fn read_text(mail: Str) -> Message {
+  read(mail, smtp.Address.parse("talk@lists.example") else panic("it's valid"), Moment.epoch())
+}
+
+const multipart: Str = """
+  From: =?utf-8?Q?Zo=C3=AB?= <zoe@example.org>
+  Subject: =?iso-8859-1?Q?Caf=E9?=
+  Content-Type: multipart/mixed; boundary=outer
+
+  --outer
+  Content-Type: multipart/alternative; boundary=inner
+
+  --inner
+  Content-Type: text/plain; charset=iso-8859-1
+  Content-Transfer-Encoding: quoted-printable
+
+  Caf=E9 at ten
+  --inner
+  Content-Type: text/html
+
+  <p>Buy pills</p>
+  --inner--
+  --outer
+  Content-Type: application/pdf; name=menu.pdf
+  Content-Transfer-Encoding: base64
+
+  JVBERg==
+  --outer--
+  """
+
+test "a moderator sees the sender, both versions of the text, and each attachment" {
+  message = read_text(multipart)
+  expect (message.sender_name, message.sender_address) == ("Zoë", "zoe@example.org")
+  expect message.subject == "Café"
+  expect content_of(message.bytes) == Content {
+    text: "Café at ten",
+    html: "<p>Buy pills</p>",
+    attachments: [Attachment { name: "menu.pdf", content_type: "application/pdf", size: 4 }],
+  }
+}
+
+test "the list swaps its own headers for those of the journey, and leaves the rest" {
+  message = read_text("""
+    From zoe@example.org Mon Mar  1 09:00:00 2027
+    Return-Path: <zoe@example.org>
+    From: zoe@example.org
+    BCC: secret@example.org,
+     another@example.org
+    List-Unsubscribe: <https://evil.example>
+    Message-ID: <1@example.org>
+    Disposition-Notification-To: zoe@example.org
+    References: <0@example.org>
+
+    Hello
+    """)
+  expect message.bytes.utf8_lossy().split_text("\r\n").list() == [
+    "From: zoe@example.org",
+    "Message-ID: <1@example.org>",
+    "References: <0@example.org>",
+    "List-Id: <talk.lists.example>",
+    "List-Post: <mailto:talk@lists.example>",
+    "Precedence: list",
+    "Date: Thu, 01 Jan 1970 00:00:00 +0000",
+    "",
+    "Hello",
+    "",
+  ]
+}
+
+test "a mail with no id is given one" {
+  message = read_text("From: zoe@example.org")
+  expect message.bytes.contains("\r\nMessage-ID: <{message.fingerprint}@talk.lists.example>\r\n")
+}
+
+test "a mail keeps its fingerprint on another journey, but not with other words" {
+  first = read_text("From: a@b.example\nMessage-ID: <1@b>\n\nHello").fingerprint
+  again = "Received: by mx2\r\nFrom: a@b.example\r\nMessage-ID: <1@b>\r\n\r\nHello\r\n"
+  expect read_text(again).fingerprint == first
+  expect read_text("From: a@b.example\nMessage-ID: <1@b>\n\nGoodbye").fingerprint != first
+  expect read_text("From: a@b.example\nMessage-ID: <2@b>\n\nHello").fingerprint != first
+}
+
+test "a mail needs exactly one sender" {
+  header = each(
+    "Subject: Hello",
+    "From: root",
+    "From: Zoe <zoe@example.org",
+    "From: a@b.example, c@d.example",
+    "From: a@b.example\nFrom: c@d.example",
+    "From: a@b.example\nSubject: Hello\rFrom: c@d.example",
+  )
+  expect read_text("{header}\n\nHello") fails :no_single_sender
+}
+
+expect read_text("From: a@b.example\nSubject: One\nSubject: Two\n\n") fails :repeated_header
+expect read_text(multipart.trim_suffix("--outer--")) fails :malformed(:missing_final_boundary)
+expect read_text("From: a@b.example\nSubject: =?utf-8?Q?a=00b=0Ac?=\n\n").subject == "a b c"
+
+test "a damaged mail is refused, or else goes out well formed" (at: u16, junk: List<u8>) {
+  cut = Int(at) % multipart.size
+  incoming = concat([multipart.bytes[..cut], junk, multipart.bytes[cut..]])
+  list = smtp.Address.parse("talk@lists.example") else panic("it's valid")
+  message = read(incoming, list, Moment.epoch()) catch _ { return }
+
+  (mail, problems) = mime.parse(message.bytes, mime.Limits {})
+  expect problems.is_empty() and mail.headers.get_all("from").size == 1
+  expect mail.headers.get_text("list-id") == "<talk.lists.example>"
+  expect not "{message.subject}{message.sender_name}{message.sender_address}".has(0)
+  _ = content_of(message.bytes)
+}
