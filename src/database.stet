@@ -25,5 +25,20 @@ pub Migrations is db.Schema {
           bounce_score bigint not null default 0 check (bounce_score >= 0))
         """,
     ),
+    db.step(
+      "create_post",
+      """
+        create table post (
+          id bigserial primary key,
+          fingerprint text not null unique,
+          status text not null default 'held',
+          sender_name text not null,
+          sender_address text not null,
+          subject text not null,
+          message bytea not null,
+          received_at timestamptz not null default now());
+        create index post_by_status on post (status, id)
+        """,
+    ),
   ]
 }

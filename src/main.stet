@@ -7,17 +7,20 @@ import server/config
 import server/db { Db }
 import server/http
 import server/members
-import server/members_sql
 import server/session
 import server/session_sql
+import ./callers
 import ./database
+import ./list_settings
 import ./moderators { accounts, admin_role }
+import ./posts
 import ./subscribers
 
 fn add_routes(edit router: http.Router<Text>) {
   router.ignore_idempotency_keys()  // The state of its row stops any write from being done twice.
   moderators.add_routes(edit router)
   subscribers.add_routes(edit router)
+  posts.add_routes(edit router)
   router.health("/healthz", () => true)
 }
 
@@ -28,6 +31,8 @@ fn main() {
 
   // Check the settings first, since a migration can't be undone.
   http_config.validate(host)
+  inbound_token = callers.read_inbound_token()
+  list = list_settings.read()
 
   var opened = db.open_from_settings(db.all_read_committed())
   opened.migrate<database.Migrations>()
@@ -36,12 +41,12 @@ fn main() {
   }
 
   cores.each(config.core_count(port), _ => {
-    with Db = opened, session.Sessions = session_sql.in_db() {
+    with Db = opened, session.Sessions = session_sql.in_db(), settings.Given = settings.give(list) {
       http.serve(
         host,
         port,
         http_config,
-        request => members_sql.identify_caller(request, accounts),
+        request => callers.sign_in(request, inbound_token),
         http.json_errors,
         add_routes,
       )

@@ -1,6 +1,7 @@
 // What the scenes share. Each runs the real server beside an empty database, on a simulated network
 // and clock.
 import json
+import keys { FakeKeys }
 import server/db { Schema }
 import server/scenarios { Reply, TestClient, anonymous, as_user }
 import server/test_db
@@ -8,9 +9,19 @@ import ../database
 import ../main
 
 pub const password: Str = "a password for tests"
+const inbound_token: Str = "the mail server's token for tests"
+
+// The test database accepts any client, so its password is empty.
+pub fn fake_keys() -> FakeKeys {
+  FakeKeys.with_keys([("DATABASE_URL", "".bytes), ("INBOUND_TOKEN", inbound_token.bytes)])
+}
 
 pub fn with_server(scene: fn()) {
-  settings: [Str] = ["ADMIN_NAME=admin", "ADMIN_PASSWORD={password}"]
+  settings: [Str] = [
+    "ADMIN_NAME=admin",
+    "ADMIN_PASSWORD={password}",
+    "LIST_ADDRESS=talk@lists.example",
+  ]
   test_db.run(main.main, database.Migrations.steps, settings: settings, scene)
 }
 
@@ -35,4 +46,18 @@ pub fn subscribe(moderator: TestClient, name: Str) -> Text {
 pub fn standing_of(moderator: TestClient, subscriber: Str) -> Text {
   shown = moderator.get(subscriber)
   "{shown.text_at("status")} {shown.int_at("bounce_score")}"
+}
+
+pub fn mail_server() -> TestClient {
+  as_user("mail server").with_header("authorization", "Bearer {inbound_token}")
+}
+
+pub fn hand_in(mail: Str) -> Reply {
+  mail_server().with_header("content-type", "message/rfc822").post("/inbound", mail)
+}
+
+// Hands in a mail with this subject, and returns the post's path.
+pub fn new_post(subject: Str) -> Text {
+  mail = "From: Zoe <zoe@example.org>\nCc: cc@example.org\nSubject: {subject}\n\nHello, all.\n"
+  "/posts/{hand_in(mail).int_at("id")}"
 }

@@ -1,9 +1,9 @@
 import json
-import keys { FakeKeys }
+import keys
 import server/scenarios { anonymous, as_user }
 import ./helpers { credentials, log_in, password, with_server }
 
-with scenarios, Keys, KeyChecks = FakeKeys.with_keys([("DATABASE_URL", "".bytes)])
+with scenarios, Keys, keys.KeyChecks = helpers.fake_keys()
 
 test "the admin logs in with their password, and no other" {
   with_server(() => {

@@ -1,9 +1,9 @@
-import keys { FakeKeys }
+import keys
 import tasks
 import server/scenarios
 import ./helpers { log_in, standing_of, subscribe, try_to_subscribe, with_server }
 
-with scenarios, Keys, KeyChecks = FakeKeys.with_keys([("DATABASE_URL", "".bytes)])
+with scenarios, Keys, keys.KeyChecks = helpers.fake_keys()
 
 test "an address is on the list once, however it's capitalized, even if it's added twice at once" {
   with_server(() => {
