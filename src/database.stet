@@ -1,5 +1,6 @@
 // The tables, and the rules that the database keeps whichever route or job writes to them.
 import server/db
+import server/db_rules
 import server/idempotency_sql
 import server/members_sql
 import server/session_sql
@@ -39,6 +40,37 @@ pub Migrations is db.Schema {
           received_at timestamptz not null default now());
         create index post_by_status on post (status, id)
         """,
+    ),
+    db.step(
+      "add_post_decision",
+      """
+        alter table post
+          add column decided_by text references st_member,
+          add column decided_at timestamptz,
+          add constraint decided_by_a_moderator check ((status = 'held') = (decided_by is null))
+        """,
+    ),
+    db_rules.on_update("decision_is_final", "post", "old.status = 'held'"),
+    db.step(
+      "create_delivery",
+      """
+        create table delivery (
+          id bigserial primary key,
+          post_id bigint not null references post,
+          subscriber_id bigint not null references subscriber,
+          status text not null default 'waiting',
+          attempts bigint not null default 0,
+          deferrals bigint not null default 0,
+          due_at timestamptz default now(),
+          constraint one_delivery_each unique (post_id, subscriber_id));
+        create index delivery_by_subscriber on delivery (subscriber_id, id);
+        create index delivery_by_status on delivery (status, id)
+        """,
+    ),
+    db_rules.on_insert(
+      "only_approved_posts",
+      "delivery",
+      "exists (select 1 from post where post.id = new.post_id and post.status = 'approved')",
     ),
   ]
 }

@@ -11,7 +11,9 @@ import server/session
 import server/session_sql
 import ./callers
 import ./database
+import ./deliveries
 import ./list_settings
+import ./moderation
 import ./moderators { accounts, admin_role }
 import ./posts
 import ./subscribers
@@ -21,6 +23,8 @@ fn add_routes(edit router: http.Router<Text>) {
   moderators.add_routes(edit router)
   subscribers.add_routes(edit router)
   posts.add_routes(edit router)
+  moderation.add_routes(edit router)
+  deliveries.add_routes(edit router)
   router.health("/healthz", () => true)
 }
 

@@ -37,6 +37,8 @@ pub data Post is Json, Row {
   sender_address: Text,
   subject: Text,
   received_at: Moment,
+  decided_by: Text?,
+  decided_at: Moment?,
 }
 
 pub Post is tables.Shared {

@@ -61,3 +61,8 @@ pub fn new_post(subject: Str) -> Text {
   mail = "From: Zoe <zoe@example.org>\nCc: cc@example.org\nSubject: {subject}\n\nHello, all.\n"
   "/posts/{hand_in(mail).int_at("id")}"
 }
+
+// Hands in a mail with this subject and approves it.
+pub fn publish(moderator: TestClient, subject: Str) {
+  expect moderator.post("{new_post(subject)}/approve", "").status() == 200
+}

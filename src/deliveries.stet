@@ -1,0 +1,74 @@
+// The deliveries' rows, and what a moderator sees of them.
+import error
+import json { Json }
+import sql { Row }
+import server/db { Page, Tx }
+import server/http
+import server/owned
+import server/tables
+import server/verbs { Verbs }
+import ./moderators { Moderator }
+import ./progress { Progress, Status }
+import ./subscribers { Subscriber }
+
+pub fn add_routes(edit router: http.Router<Text>) {
+  router.query("GET /deliveries", list_deliveries)
+  router.query("GET /deliveries/:id", show_delivery)
+}
+
+pub data Delivery is Row { id: Int, post_id: Int, subscriber_id: Int, progress: Progress }
+
+pub Delivery is tables.Shared {
+  name = "delivery"
+  fixed = ["post_id", "subscriber_id"]
+}
+
+// Adds a delivery of this post for each active subscriber, due at once.
+pub fn add_all(edit tx: Tx, post_id: Int) {
+  tx.execute("""
+    insert into {Delivery.rows()} (post_id, subscriber_id)
+    select {post_id}, id from {Subscriber.rows()} where status = 'active' order by id
+    """)
+}
+
+data View is Json, Row {
+  id: Int,
+  post_id: Int,
+  subscriber_id: Int,
+  address: Text,
+  status: Status,
+  attempts: Int,
+  next_try_at: Moment?,
+}
+
+fn views() -> sql.Rows<View> {
+  """
+    select
+      delivery.id, post_id, subscriber_id, address, delivery.status, attempts,
+      case when delivery.status = 'waiting' then due_at end as next_try_at
+    from {Delivery.rows()} join {Subscriber.rows()} on subscriber.id = subscriber_id
+    """
+}
+
+data Filter is http.Query {
+  status: Status? = none,
+  post_id: Int? = none,
+  subscriber_id: Int? = none,
+}
+
+fn list_deliveries(
+  _: Moderator,
+  edit tx: Tx,
+  filter: Filter,
+  paging: owned.Wanted<100>,
+) -> Page<View> {
+  var rows = views()
+  if filter.status is some(status) { rows = rows.where("status = {status}") }
+  if filter.post_id is some(id) { rows = rows.where("post_id = {id}") }
+  if filter.subscriber_id is some(id) { rows = rows.where("subscriber_id = {id}") }
+  tx.page<View>(rows, "id", paging.page())
+}
+
+fn show_delivery(_: Moderator, edit tx: Tx, id: Int) -> View {
+  error.found(tx.find<View>(views(), id))
+}

@@ -1,0 +1,33 @@
+// The database has to refuse these writes, which no route should ever try.
+import keys
+import sql
+import server/db
+import server/scenarios
+import server/test_db
+import ./helpers { log_in, new_post, publish, subscribe, with_server }
+
+with scenarios, Keys, keys.KeyChecks = helpers.fake_keys()
+
+fn is_refused(statement: sql.Statement) -> Bool {
+  with db.Pool = db.new_pool(), db.Db = test_db.of_scene() {
+    _ = db.execute(statement) catch _ { return true }
+  }
+
+  false
+}
+
+test "a delivery needs an approved post, and a subscriber has one of each post" {
+  with_server(() => {
+    mo = log_in()
+    publish(mo, "Approved")
+    _ = (new_post("Held"), mo.post("{new_post("Rejected")}/reject", ""), subscribe(mo, "ann"))
+
+    expect is_refused("insert into delivery (post_id, subscriber_id) values (2, 1)")
+    expect is_refused("insert into delivery (post_id, subscriber_id) values (3, 1)")
+    expect not is_refused("insert into delivery (post_id, subscriber_id) values (1, 1)")
+    expect is_refused("insert into delivery (post_id, subscriber_id) values (1, 1)")
+
+    expect is_refused("update post set status = 'rejected' where id = 1")
+    expect is_refused("update post set status = 'approved' where id = 2")
+  })
+}
