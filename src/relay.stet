@@ -1,0 +1,67 @@
+// Hands one copy to the mail relay, and classifies its answer.
+import settings
+import smtp
+import server/mail { Receipt, RecipientStatus, Relay, Stage }
+import ./outcome { Outcome }
+
+// The relay has to offer TLS, unless it's on this machine and needs no login.
+pub fn from_settings() -> Relay {
+  if settings.has("SMTP_LOGIN") { return mail.relay("SMTP").with_login_from_env("SMTP_LOGIN") }
+
+  // relay_plain fails for any other machine. If the setting itself is wrong, so does relay.
+  mail.relay_plain("SMTP") catch _ { mail.relay("SMTP") }
+}
+
+// `detail` tells a moderator what happened, in the relay's words if it had any.
+pub data Answer { outcome: Outcome, detail: Text }
+
+// The wait for the relay's last reply keeps its ten minutes, since ending it means a review.
+const time_limits = mail.Options { command_timeout: 60s, stall_timeout: 60s }
+
+// The message is someone else's, so it's passed on as it is wherever SMTP allows.
+const forwarding = mail.RawOptions { line_ends: :convert, long_lines: :fold, eight_bit: :allow }
+
+pub fn send(relay: Relay, sender: smtp.Address, recipient: smtp.Address, message: [u8]) -> Answer {
+  claim before mail.Session.send_raw(_, _, to, _, _) { to == [recipient] }
+  claim mail.Session.send_raw.calls.size <= 1
+
+  var session = mail.new_session(relay, time_limits)
+  sent = session.send_raw(sender, [recipient], forwarding, body => body.write(message)) catch e {
+    // The line that completes the message wasn't sent, so the relay discards it.
+    return Answer { outcome: :deferred, detail: "{e}" }
+  }
+
+  session.close()
+  receipt = match sent {
+    :accepted(r) | :partly_accepted(r) | :rejected(r) | :outcome_unknown(r) | :retry(r) => r
+  }
+
+  [result] = receipt.recipients else panic("a receipt has one result for each recipient")
+  Answer { outcome: classify(result.status, receipt.stage), detail: detail_of(receipt) }
+}
+
+fn classify(status: RecipientStatus, stage: Stage) -> Outcome {
+  // A copy is only tried again if the relay certainly didn't take it.
+  claim (result is :deferred | :rejected) == (status is :retry | :rejected)
+  claim (result is :accepted) == (status is :accepted)
+
+  // A refusal is only held against a subscriber if it's permanent, and the relay knew whom the copy
+  // was for. An earlier one is about us, and would be the same for the whole list.
+  claim (result is :rejected)
+    == (status is :rejected and stage is :recipients | :data | :body | :end_of_data)
+
+  match (status, stage) {
+    (:accepted, _) => :accepted
+    (:outcome_unknown, _) => :unknown
+    (:rejected, :recipients | :data | :body | :end_of_data) => :rejected
+    (:rejected | :retry, _) => :deferred
+  }
+}
+
+fn detail_of(receipt: Receipt) -> Text {
+  if receipt.connect_error is some(why) { return "no connection: {why}" }
+  if receipt.code == 0 { return "no reply at the stage {receipt.stage}" }
+
+  // Postgres can't store a NUL, and an answer that can't be saved would end up in review.
+  "{receipt.code} {receipt.message.replace("\0", " ")}"
+}

@@ -1,0 +1,64 @@
+import fake_net
+import system { FakeEnv }
+import tasks
+import ./scenes/fake_relay { Behavior, FakeRelay }
+
+with fake_net,
+  FakeRelay = fake_relay.new(),
+  Env = FakeEnv { vars: Map.of_pairs([("SMTP", fake_relay.address)]) }
+
+const message: Str = "Subject: Lunch\r\n\r\n.\r\n..two dots\r\nCafé\r\n"
+
+fn address(text: Str) -> smtp.Address { smtp.Address.parse(text) else panic("it's valid") }
+
+fn send_now() -> Answer {
+  send(from_settings(), address("talk@lists.example"), address("ann@example.com"), message)
+}
+
+fn send_to_fake() -> Answer {
+  (answer, _) = tasks.race(() => {
+    _ = tasks.sleep(1s)
+    send_now() catch e { panic("{e}") }
+  }, fake_relay.serve)
+
+  answer
+}
+
+test "the relay gets the message as it is, for one recipient" {
+  expect send_to_fake() == Answer { outcome: :accepted, detail: "250 queued" }
+  [sent] = FakeRelay.transactions() else panic("there should be one")
+  expect sent.sender == "talk@lists.example" and sent.recipients == ["ann@example.com"]
+  expect sent.message == message
+}
+
+test "each way that an attempt can end is classified" {
+  cases: List<(Behavior, Outcome)> = [
+    (:refuse_recipient("450 4.2.0 greylisted"), :deferred),
+    (:refuse_recipient("421 4.3.2 shutting down"), :deferred),
+    (:refuse_recipient("530 5.7.0 sign in first"), :deferred),
+    (:refuse_recipient("550 5.1.1 no such user"), :rejected),
+    (:hang_up_before_message, :deferred),
+    (:answer_message("451 4.3.0 try later"), :deferred),
+    (:answer_message("554 5.7.1 no thanks"), :rejected),
+    (:answer_message("gibberish"), :unknown),
+    (:answer_message("299 taken"), :accepted),  // In SMTP, the first digit decides.
+    (:hang_up_after_message, :unknown),
+    (:answer_late(9m, "250 queued"), :accepted),
+    (:answer_late(11m, "250 queued"), :unknown),
+  ]
+  (behavior, outcome) = cases[each(0..cases.size)]
+  FakeRelay.treat("ann", behavior)
+  expect send_to_fake().outcome == outcome
+}
+
+test "a relay that's down, or refuses our sender, isn't the subscriber's fault" {
+  expect send_now().outcome is :deferred
+
+  FakeRelay.set_sender_reply("550 5.7.1 unknown sender")
+  expect send_to_fake() == Answer { outcome: :deferred, detail: "550 5.7.1 unknown sender" }
+}
+
+test "a reply with a NUL in it can be saved" {
+  FakeRelay.treat("ann", :answer_message("250 a\0b"))
+  expect not send_to_fake().detail.has(0)
+}

@@ -1,0 +1,113 @@
+// A mail relay that can refuse or break off at each step, differently for each recipient. The one
+// that comes with scenes treats every recipient alike.
+import net
+import streams
+import tasks
+
+pub const address: Str = "127.0.0.1:2525"
+
+pub type Behavior =
+  | accept
+  | refuse_recipient(Text)
+  | hang_up_before_message
+  | answer_message(Text)
+  | hang_up_after_message
+  | answer_late(Duration, Text)
+
+// One MAIL command and what followed it. `message` is none unless all of it arrived.
+pub data Transaction { at: Moment, sender: Text, recipients: List<Text>, message: Text? }
+
+pub port FakeRelay {
+  // Sets what happens to mail for NAME@example.com from now on.
+  treat(name: Str, take behavior: Behavior)
+  behavior_for(recipient: Str) -> Behavior
+  set_sender_reply(reply: Str)
+  sender_reply() -> Text
+  record(take transaction: Transaction)
+  transactions() -> List<Transaction>
+}
+
+pub shared type State {
+  behaviors: Map<Text, Behavior> = Map(),
+  reply_to_sender: Text = "250 ok",
+  seen: List<Transaction> = [],
+}
+
+pub fn new() -> State { State {} }
+
+pub State is FakeRelay {
+  fn treat(edit self, name: Str, take behavior: Behavior) {
+    @behaviors["{name}@example.com"] = behavior
+  }
+
+  fn behavior_for(self, recipient: Str) -> Behavior { copy @behaviors.get(recipient) else :accept }
+  fn set_sender_reply(edit self, reply: Str) { @reply_to_sender = reply }
+  fn sender_reply(self) -> Text { @reply_to_sender }
+  fn record(edit self, take transaction: Transaction) { @seen.push(transaction) }
+  fn transactions(self) -> List<Transaction> { @seen }
+}
+
+// The attempts that have named NAME@example.com.
+pub fn attempts_for(name: Str) -> List<Transaction> {
+  FakeRelay.transactions().filter(each => each.recipients.has("{name}@example.com"))
+}
+
+pub fn serve() {
+  listener = net.listen("127.0.0.1", 2525) catch e { panic("the fake relay can't listen: {e}") }
+
+  // A conversation fails when the client goes away, as a killed server does.
+  tasks.workers(() => listener.next_client(), client => converse(client) catch _ {})
+}
+
+fn converse(client: net.Conn) {
+  var lines = streams.LineReader.new(1000)
+  var current = Transaction { at: Clock.now(), sender: "", recipients: [], message: none }
+  var behavior = Behavior.accept
+  client.add("220 relay.example\r\n")
+  while client.next_line(edit lines) {
+    line = lines.line().utf8_lossy()
+    path = (line.cut('<').1 else "").cut('>').0
+    if line.starts_with("EHLO") {
+      client.add("250 relay.example\r\n")
+    } else if line.starts_with("MAIL") {
+      current.sender = path
+      client.add("{FakeRelay.sender_reply()}\r\n")
+    } else if line.starts_with("RCPT") {
+      current.recipients.push(path)
+      behavior = FakeRelay.behavior_for(path)
+      if behavior is :refuse_recipient(_) | :hang_up_before_message { FakeRelay.record(current) }
+      if behavior is :hang_up_before_message { return }
+      client.add(if behavior is :refuse_recipient(reply) { "{reply}\r\n" } else { "250 ok\r\n" })
+    } else if line == "DATA" {
+      client.add("354 go on\r\n")
+      current.message = read_message(client, edit lines) else return
+      FakeRelay.record(current)
+      client.add("{final_reply(behavior) else return}\r\n")
+    } else {
+      return
+    }
+  }
+}
+
+fn read_message(client: net.Conn, edit lines: streams.LineReader) -> Text? {
+  var message = ""
+  while client.next_line(edit lines) {
+    line = lines.line().utf8_lossy()
+    if line == "." { return message }
+    message.add("{line.trim_prefix(".")}\r\n")
+  }
+
+  none
+}
+
+fn final_reply(behavior: Behavior) -> Text? {
+  match behavior {
+    :answer_message(reply) => reply
+    :answer_late(delay, reply) => {
+      _ = tasks.sleep(delay)
+      reply
+    }
+    :accept => "250 queued"
+    :refuse_recipient(_) | :hang_up_before_message | :hang_up_after_message => none
+  }
+}
