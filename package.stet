@@ -3,5 +3,5 @@ stet 55 sha384:26ddffcae810c9e652173bd82c143449b901fbec22662ef3d37be99e9c436ea6b
 // All that this program may access.
 limits src/main.stet
   may listen on ($HOST or 127.0.0.1):($PORT or 8080)
-  may connect to $DATABASE_URL
+  may connect to $DATABASE_URL, $SMTP
   nobody may use db.unchecked

@@ -2,6 +2,7 @@
 import server/db
 import server/db_rules
 import server/idempotency_sql
+import server/jobs_sql
 import server/members_sql
 import server/session_sql
 
@@ -71,6 +72,22 @@ pub Migrations is db.Schema {
       "only_approved_posts",
       "delivery",
       "exists (select 1 from post where post.id = new.post_id and post.status = 'approved')",
+    ),
+    jobs_sql.create_calls_table,
+    db.step(
+      "add_delivery_attempts",
+      """
+        alter table delivery add column last_answer text, add column answered_at timestamptz;
+        create index delivery_by_due_time on delivery (due_at, id)
+          where status in ('waiting', 'sending');
+        create unique index one_attempt_at_a_time on delivery (subscriber_id)
+          where status = 'sending'
+        """,
+    ),
+    db_rules.on_update(
+      "accepted_is_final",
+      "delivery",
+      "old.status <> 'accepted' or new.status = 'accepted'",
     ),
   ]
 }

@@ -8,7 +8,7 @@ import server/owned
 import server/tables
 import server/verbs { Verbs }
 import ./moderators { Moderator }
-import ./progress { Progress, Status }
+import ./progress { Event, Progress, Status }
 import ./subscribers { Subscriber }
 
 pub fn add_routes(edit router: http.Router<Text>) {
@@ -31,6 +31,14 @@ pub fn add_all(edit tx: Tx, post_id: Int) {
     """)
 }
 
+// Saves what an event does to a delivery, which the caller has locked.
+pub fn advance(edit tx: Tx, delivery: Delivery, event: Event) {
+  progress = delivery.progress.after(event, Clock.now())
+    else fail error.conflict("That delivery is {delivery.progress.status}.", code: "wrong_status")
+
+  tx.save(Delivery.rows(), delivery, Delivery { ..delivery, progress })
+}
+
 data View is Json, Row {
   id: Int,
   post_id: Int,
@@ -38,6 +46,8 @@ data View is Json, Row {
   address: Text,
   status: Status,
   attempts: Int,
+  last_answer: Text?,
+  answered_at: Moment?,
   next_try_at: Moment?,
 }
 
@@ -45,6 +55,7 @@ fn views() -> sql.Rows<View> {
   """
     select
       delivery.id, post_id, subscriber_id, address, delivery.status, attempts,
+    last_answer, answered_at,
       case when delivery.status = 'waiting' then due_at end as next_try_at
     from {Delivery.rows()} join {Subscriber.rows()} on subscriber.id = subscriber_id
     """

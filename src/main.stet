@@ -10,12 +10,14 @@ import server/members
 import server/session
 import server/session_sql
 import ./callers
+import ./courier
 import ./database
 import ./deliveries
 import ./list_settings
 import ./moderation
 import ./moderators { accounts, admin_role }
 import ./posts
+import ./relay
 import ./subscribers
 
 fn add_routes(edit router: http.Router<Text>) {
@@ -37,6 +39,7 @@ fn main() {
   http_config.validate(host)
   inbound_token = callers.read_inbound_token()
   list = list_settings.read()
+  _ = relay.from_settings()
 
   var opened = db.open_from_settings(db.all_read_committed())
   opened.migrate<database.Migrations>()
@@ -45,6 +48,7 @@ fn main() {
   }
 
   cores.each(config.core_count(port), _ => {
+    through = relay.from_settings()
     with Db = opened, session.Sessions = session_sql.in_db(), settings.Given = settings.give(list) {
       http.serve(
         host,
@@ -52,7 +56,10 @@ fn main() {
         http_config,
         request => callers.sign_in(request, inbound_token),
         http.json_errors,
-        add_routes,
+        (edit router: http.Router<Text>) => {
+          add_routes(edit router)
+          router.background(() => courier.run(through))
+        },
       )
     }
   })

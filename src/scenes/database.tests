@@ -4,9 +4,10 @@ import sql
 import server/db
 import server/scenarios
 import server/test_db
+import ./fake_relay { FakeRelay }
 import ./helpers { log_in, new_post, publish, subscribe, with_server }
 
-with scenarios, Keys, keys.KeyChecks = helpers.fake_keys()
+with scenarios, Keys, keys.KeyChecks = helpers.fake_keys(), FakeRelay = fake_relay.new()
 
 fn is_refused(statement: sql.Statement) -> Bool {
   with db.Pool = db.new_pool(), db.Db = test_db.of_scene() {

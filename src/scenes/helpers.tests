@@ -3,10 +3,11 @@
 import json
 import keys { FakeKeys }
 import server/db { Schema }
-import server/scenarios { Reply, TestClient, anonymous, as_user }
+import server/scenarios { Reply, TestClient, anonymous, as_user, becomes_true }
 import server/test_db
 import ../database
 import ../main
+import ./fake_relay
 
 pub const password: Str = "a password for tests"
 const inbound_token: Str = "the mail server's token for tests"
@@ -21,8 +22,10 @@ pub fn with_server(scene: fn()) {
     "ADMIN_NAME=admin",
     "ADMIN_PASSWORD={password}",
     "LIST_ADDRESS=talk@lists.example",
+    "SMTP={fake_relay.address}",
   ]
-  test_db.run(main.main, database.Migrations.steps, settings: settings, scene)
+  steps = database.Migrations.steps
+  test_db.run(main.main, steps, settings: settings, beside: fake_relay.serve, scene)
 }
 
 pub fn credentials(name: Str, secret: Str = password) -> Text {
@@ -65,4 +68,13 @@ pub fn new_post(subject: Str) -> Text {
 // Hands in a mail with this subject and approves it.
 pub fn publish(moderator: TestClient, subject: Str) {
   expect moderator.post("{new_post(subject)}/approve", "").status() == 200
+}
+
+// Returns each delivery's status, in order of their posts and then of their subscribers.
+pub fn delivery_statuses() -> Text {
+  test_db.rows("select status from delivery order by id").map(row => row[0] else "").join(" ")
+}
+
+pub fn deliveries_become(statuses: Str, time: Duration = 10s) -> Bool {
+  becomes_true(time, () => delivery_statuses() == statuses)
 }

@@ -1,9 +1,10 @@
 import keys
 import tasks
 import server/scenarios
+import ./fake_relay { FakeRelay }
 import ./helpers { log_in, new_post, subscribe, with_server }
 
-with scenarios, Keys, keys.KeyChecks = helpers.fake_keys()
+with scenarios, Keys, keys.KeyChecks = helpers.fake_keys(), FakeRelay = fake_relay.new()
 
 test "approval adds one delivery for each active subscriber, and can't be changed" {
   with_server(() => {

@@ -1,9 +1,10 @@
 import json
 import keys
 import server/scenarios { anonymous, as_user }
+import ./fake_relay { FakeRelay }
 import ./helpers { credentials, log_in, password, with_server }
 
-with scenarios, Keys, keys.KeyChecks = helpers.fake_keys()
+with scenarios, Keys, keys.KeyChecks = helpers.fake_keys(), FakeRelay = fake_relay.new()
 
 test "the admin logs in with their password, and no other" {
   with_server(() => {

@@ -1,9 +1,10 @@
 import keys
 import tasks
 import server/scenarios { anonymous, fill_in_path, served_routes }
+import ./fake_relay { FakeRelay }
 import ./helpers { hand_in, log_in, mail_server, new_post, with_server }
 
-with scenarios, Keys, keys.KeyChecks = helpers.fake_keys()
+with scenarios, Keys, keys.KeyChecks = helpers.fake_keys(), FakeRelay = fake_relay.new()
 
 test "an incoming post is held, and a moderator can read it" {
   with_server(() => {

@@ -1,9 +1,10 @@
 import keys
 import tasks
 import server/scenarios
+import ./fake_relay { FakeRelay }
 import ./helpers { log_in, standing_of, subscribe, try_to_subscribe, with_server }
 
-with scenarios, Keys, keys.KeyChecks = helpers.fake_keys()
+with scenarios, Keys, keys.KeyChecks = helpers.fake_keys(), FakeRelay = fake_relay.new()
 
 test "an address is on the list once, however it's capitalized, even if it's added twice at once" {
   with_server(() => {

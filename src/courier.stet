@@ -1,0 +1,105 @@
+// Sends the deliveries that are due. An attempt is saved as begun, then the relay is called, and
+// then its answer is saved. Both transactions lock the delivery and then its subscriber.
+import smtp
+import server/db { Tx }
+import server/jobs
+import server/jobs_sql
+import server/mail
+import server/row
+import server/tables { Shared }
+import ./deliveries { Delivery }
+import ./list_settings
+import ./posts { Post }
+import ./progress { Event }
+import ./relay { Answer }
+import ./standing { Standing, Threshold }
+import ./subscribers { Subscriber }
+
+// Every copy of the server runs this, and they share out the work.
+pub fn run(through: mail.Relay) {
+  jobs_sql.run_due(
+    "deliveries",
+    () => Delivery.rows().where("status in ('waiting', 'sending')"),
+    "due_at",
+    once_per: "id",
+    begin,
+    job => send(through, job.value),
+    save,
+    jobs.Options { max_concurrent: 8, try_timeout: mail.try_timeout },
+  )
+}
+
+data Envelope { recipient: smtp.Address, message: List<u8> }
+
+// Returns what to send, or none if nothing is to be sent now.
+fn begin(edit tx: Tx, delivery: Delivery, _was_cut_short: Bool) -> Envelope? {
+  // An attempt began and its answer was never saved, as after a crash. The row itself says so,
+  // which unlike the job's memory of it doesn't expire.
+  if delivery.progress.status is :sending {
+    save(edit tx, some(delivery), Answer { outcome: :unknown, detail: "the attempt was cut short" })
+    return none
+  }
+
+  threshold = list_settings.get().bounce_threshold
+  subscriber = lock_subscriber(edit tx, delivery)
+  save_standing(edit tx, subscriber, subscriber.standing.held_to(threshold))
+
+  event = turn(subscriber.standing, threshold, is_being_sent_to(edit tx, subscriber))
+  deliveries.advance(edit tx, delivery, event)
+  if event is not :start { return none }
+
+  Envelope {
+    recipient: smtp.Address.parse(subscriber.address) else panic("it was checked as they joined"),
+    message: row.required(
+      tx.one<List<u8>>(
+        "select message from {Post.rows()} where id = {delivery.post_id} and status = 'approved'"
+      )
+    ),
+  }
+}
+
+// Decides what happens to a delivery that's due. A subscriber is sent one copy at a time, or a
+// second could be on its way when the first one's rejection suspends them.
+fn turn(standing: Standing, threshold: Threshold, is_busy: Bool) -> Event {
+  claim (result is :start)
+    == (standing.status is :active and standing.bounce_score < threshold and not is_busy)
+
+  // Someone in good standing never misses a post because of this.
+  claim if standing.status is :active and standing.bounce_score < threshold {
+    result is :start | :postpone
+  }
+
+  if standing.held_to(threshold).status is not :active { return :skip }
+  if is_busy { :postpone } else { :start }
+}
+
+fn send(through: mail.Relay, envelope: Envelope) -> Answer {
+  relay.send(through, list_settings.get().bounce_address, envelope.recipient, envelope.message)
+}
+
+fn save(edit tx: Tx, found: Delivery?, answer: Answer) {
+  delivery = found else panic("a delivery is never deleted")
+  subscriber = lock_subscriber(edit tx, delivery)
+  threshold = list_settings.get().bounce_threshold
+  save_standing(edit tx, subscriber, subscriber.standing.after(answer.outcome, threshold))
+  deliveries.advance(edit tx, delivery, :end(answer.outcome))
+  tx.must_change("""
+    update {Delivery.rows()} set last_answer = {answer.detail}, answered_at = now()
+    where id = {delivery.id}
+    """)
+}
+
+fn lock_subscriber(edit tx: Tx, delivery: Delivery) -> Subscriber {
+  row.required(tx.find_for_update<Subscriber>(Subscriber.rows(), delivery.subscriber_id))
+}
+
+fn save_standing(edit tx: Tx, subscriber: Subscriber, standing: Standing) {
+  tx.save(Subscriber.rows(), subscriber, Subscriber { ..subscriber, standing })
+}
+
+// The answer holds for as long as the subscriber is locked.
+fn is_being_sent_to(edit tx: Tx, subscriber: Subscriber) -> Bool {
+  tx.one<Int>(
+    "select id from {Delivery.rows()} where subscriber_id = {subscriber.id} and status = 'sending'"
+  ) is not none
+}

@@ -1,0 +1,89 @@
+import keys
+import server/scenarios { consistently, start, wait }
+import ./fake_relay { FakeRelay, attempts_for }
+import ./helpers {
+  deliveries_become, log_in, new_post, publish, standing_of, subscribe, with_server,
+}
+
+with scenarios, Keys, keys.KeyChecks = helpers.fake_keys(), FakeRelay = fake_relay.new()
+
+const no_such_user: Str = "550 5.1.1 no such user"
+
+test "only an approved post goes out, and each subscriber's copy goes by itself" {
+  with_server(() => {
+    start(["BOUNCE_ADDRESS=bounces@lists.example"])
+    mo = log_in()
+    _ = (subscribe(mo, "ann"), subscribe(mo, "bo"), new_post("Held"))
+    expect mo.post("{new_post("Spam")}/reject", "").status() == 200
+    publish(mo, "Lunch")
+    expect deliveries_become("accepted accepted")
+    expect consistently(10s, () => FakeRelay.transactions().size == 2)
+
+    for name in ["ann", "bo"] {
+      sent = attempts_for(name)[0]
+      expect sent.recipients.size == 1 and sent.sender == "bounces@lists.example"
+      expect sent.message == mo.get("/posts/3/message").body
+    }
+  })
+}
+
+test "a deferred copy is tried again after growing gaps, and never changes the score" {
+  with_server(() => {
+    mo = log_in()
+    (ann, _) = (subscribe(mo, "ann"), subscribe(mo, "bo"))
+    FakeRelay.treat("ann", :refuse_recipient("452 4.2.2 mailbox full"))
+    publish(mo, "Lunch")
+    expect deliveries_become("waiting accepted")
+
+    wait(6m)
+    shown = mo.get("/deliveries/1")
+    expect shown.int_at("attempts") == 2
+      and shown.text_at("last_answer") == "452 4.2.2 mailbox full"
+    expect standing_of(mo, ann) == "active 0"
+
+    FakeRelay.treat("ann", :accept)
+    wait(9m)
+    expect deliveries_become("accepted accepted")
+    times = attempts_for("ann").map(each => each.at)
+    expect times.size == 3
+      and 5m <= times[1] - times[0] < 302s
+      and 10m <= times[2] - times[1] < 602s
+    expect attempts_for("bo").size == 1 and standing_of(mo, ann) == "active 0"
+  })
+}
+
+test "rejections add up to a suspension, which lasts until a moderator reinstates" {
+  with_server(() => {
+    mo = log_in()
+    (ann, bo) = (subscribe(mo, "ann"), subscribe(mo, "bo"))
+    FakeRelay.treat("ann", :refuse_recipient(no_such_user))
+    for number, expected in ["active 1", "active 2", "suspended 3", "suspended 3"] {
+      publish(mo, "Post {number}")
+      wait(3s)
+      expect standing_of(mo, ann) == expected
+    }
+
+    expect attempts_for("ann").size == 3 and attempts_for("bo").size == 4
+    expect standing_of(mo, bo) == "active 0"
+
+    FakeRelay.treat("ann", :accept)
+    expect mo.post("{ann}/reinstate", "").int_at("bounce_score") == 0
+    publish(mo, "Welcome back")
+    wait(3s)
+    expect attempts_for("ann").size == 4
+  })
+}
+
+test "an unknown outcome goes to review, and isn't tried again or scored" {
+  with_server(() => {
+    mo = log_in()
+    ann = subscribe(mo, "ann")
+    FakeRelay.treat("ann", :hang_up_after_message)
+    publish(mo, "Lunch")
+    expect deliveries_become("in_review")
+
+    wait(96h, jumps: 10)
+    expect attempts_for("ann").size == 1 and standing_of(mo, ann) == "active 0"
+    expect mo.get("/deliveries?status=in_review").text_at("items.0.address") == "ann@example.com"
+  })
+}
