@@ -89,5 +89,9 @@ pub Migrations is db.Schema {
       "delivery",
       "old.status <> 'accepted' or new.status = 'accepted'",
     ),
+    db.step(
+      "add_delivery_review",
+      "alter table delivery add column reviewed_by text references st_member",
+    ),
   ]
 }

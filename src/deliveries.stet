@@ -1,4 +1,4 @@
-// The deliveries' rows, and what a moderator sees of them.
+// The deliveries' rows, what a moderator sees of them, and the review queue.
 import error
 import json { Json }
 import sql { Row }
@@ -8,12 +8,13 @@ import server/owned
 import server/tables
 import server/verbs { Verbs }
 import ./moderators { Moderator }
-import ./progress { Event, Progress, Status }
+import ./progress { Decision, Event, Progress, Status }
 import ./subscribers { Subscriber }
 
 pub fn add_routes(edit router: http.Router<Text>) {
   router.query("GET /deliveries", list_deliveries)
   router.query("GET /deliveries/:id", show_delivery)
+  router.change("POST /deliveries/:id/review", review)
 }
 
 pub data Delivery is Row { id: Int, post_id: Int, subscriber_id: Int, progress: Progress }
@@ -49,13 +50,14 @@ data View is Json, Row {
   last_answer: Text?,
   answered_at: Moment?,
   next_try_at: Moment?,
+  reviewed_by: Text?,
 }
 
 fn views() -> sql.Rows<View> {
   """
     select
       delivery.id, post_id, subscriber_id, address, delivery.status, attempts,
-    last_answer, answered_at,
+    last_answer, answered_at, reviewed_by,
       case when delivery.status = 'waiting' then due_at end as next_try_at
     from {Delivery.rows()} join {Subscriber.rows()} on subscriber.id = subscriber_id
     """
@@ -82,4 +84,19 @@ fn list_deliveries(
 
 fn show_delivery(_: Moderator, edit tx: Tx, id: Int) -> View {
   error.found(tx.find<View>(views(), id))
+}
+
+// `attempts` is the count that the moderator saw. Without it, a repeated request could resend a
+// copy whose second attempt nobody has looked at.
+data Review is Json { decision: Decision, attempts: Int }
+
+fn review(moderator: Moderator, edit tx: Tx, id: Int, given: Review) -> View {
+  delivery = error.found(tx.find_for_update<Delivery>(Delivery.rows(), id))
+  if delivery.progress.attempts != given.attempts {
+    fail error.conflict("That delivery has had another number of attempts.", code: "stale_review")
+  }
+
+  advance(edit tx, delivery, :review(given.decision))
+  tx.must_change("update {Delivery.rows()} set reviewed_by = {moderator.id} where id = {id}")
+  show_delivery(moderator, edit tx, id)
 }

@@ -10,6 +10,8 @@ pub type Status =
   | accepted
   | bounced
   | in_review  // Nobody knows whether its last attempt arrived.
+  | confirmed  // A moderator found that it did.
+  | dropped    // A moderator chose not to send it again.
   | given_up   // Its last try was deferred too.
   | skipped    // Its subscriber was suspended or had left when its turn came.
 
@@ -26,6 +28,11 @@ pub type Event =
   | postpone  // Another copy is on its way to the same subscriber.
   | skip
   | end(Outcome)
+  | review(Decision)
+
+// What a moderator may do with a delivery in review. One that was given up can be resent too.
+pub type Decision = confirm | drop | resend
+pub Decision is Json
 
 // The gap after the first deferral, the second and so on. They add up to three and a half days.
 const gaps: [Duration] = [5m, 10m, 20m, 40m, 80m, 160m, 320m, 640m, 1280m, 2560m]
@@ -39,20 +46,21 @@ pub proof fn gaps_grow() {
 
 // Returns the progress after an event, or none if that event can't happen to it now.
 pub fn Progress.after(self, event: Event, now: Moment) -> Progress? {
-  // An accepted delivery is final.
-  claim if @status is :accepted { result is none }
+  // A delivery that's known to have arrived is final.
+  claim if @status is :accepted | :confirmed { result is none }
 
-  // A delivery in review stays there.
-  claim if @status is :in_review { result is none }
+  // Only a moderator takes a delivery out of review, and they always can.
+  claim if @status is :in_review { (result is not none) == (event is :review(_)) }
 
   // An attempt starts only from `waiting`, and is counted.
   claim if result is some(next) and next.status is :sending {
     @status is :waiting and event is :start and next.attempts == @attempts + 1
   }
 
-  // Once an attempt has started, only its deferral leads to another.
+  // Once an attempt has started, only its deferral or a moderator's resend leads to another.
   claim if result is some(next) and next.status is :waiting and @status is not :waiting {
-    @status is :sending and event is :end(:deferred)
+    (@status is :sending and event is :end(:deferred))
+      or (@status is :in_review | :given_up and event is :review(:resend))
   }
 
   // Every attempt can be started and ended, and an unknown outcome goes to review.
@@ -86,6 +94,11 @@ pub fn Progress.after(self, event: Event, now: Moment) -> Progress? {
     (:sending, :end(:rejected)) => @ended_as(:bounced)
     (:sending, :end(:unknown)) => @ended_as(:in_review)
     (:sending, :end(:deferred)) => @deferred(now)
+    (:in_review, :review(:confirm)) => @ended_as(:confirmed)
+    (:in_review, :review(:drop)) => @ended_as(:dropped)
+    (:in_review | :given_up, :review(:resend)) => {
+      Progress { ..self, status: :waiting, deferrals: 0, due_at: now }
+    }
     else => none
   }
 }

@@ -17,7 +17,7 @@ test "a copy that's always deferred gets eleven tries, with gaps that double" {
     == Progress { status: :given_up, attempts: 11, deferrals: 11, due_at: none }
 }
 
-test "whatever happens, no attempt follows one that may have arrived" (events: List<Event>) {
+test "only a resend repeats an attempt that may have arrived" (events: List<Event>) {
   var progress = fresh, may_have_arrived = false
   for event in events {
     progress = progress.after(event, now) else continue
@@ -26,7 +26,7 @@ test "whatever happens, no attempt follows one that may have arrived" (events: L
       may_have_arrived = true
     }
 
-    if event is :end(:deferred) { may_have_arrived = false }
+    if event is :end(:deferred) | :review(:resend) { may_have_arrived = false }
     expect (progress.due_at is not none) == (progress.status is :waiting | :sending)
   }
 }
