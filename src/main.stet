@@ -6,7 +6,6 @@ import settings
 import server/config
 import server/db { Db }
 import server/http
-import server/members
 import server/session
 import server/session_sql
 import ./callers
@@ -15,7 +14,7 @@ import ./database
 import ./deliveries
 import ./list_settings
 import ./moderation
-import ./moderators { accounts, admin_role }
+import ./moderators { admin_role }
 import ./posts
 import ./relay
 import ./subscribers
@@ -43,9 +42,7 @@ fn main() {
 
   var opened = db.open_from_settings(db.all_read_committed())
   opened.migrate<database.Migrations>()
-  with Db = opened {
-    members.add_admin_from_env("ADMIN_NAME", "ADMIN_PASSWORD", accounts, role: admin_role)
-  }
+  with Db = opened { moderators.add_first_admin() }
 
   cores.each(config.core_count(port), _ => {
     through = relay.from_settings()

@@ -1,4 +1,5 @@
 // Moderators' accounts and sessions. Nobody signs up: an admin adds each of them.
+import backoff
 import json { Json }
 import server/account
 import server/db { Tx }
@@ -12,6 +13,14 @@ pub const accounts: members_sql.Accounts = members_sql.Accounts {}
 // Everyone who has an account is a moderator. An admin also manages the others' accounts.
 pub type Moderator = SignedIn<Text>
 pub const admin_role = 1
+
+// Each name is only ever added once, so this is safe to repeat if the database's connection breaks.
+pub fn add_first_admin() {
+  backoff.retry(
+    () => members.add_admin_from_env("ADMIN_NAME", "ADMIN_PASSWORD", accounts, role: admin_role),
+    should_retry: e => e.status > 500,
+  )
+}
 
 pub fn add_routes(edit router: http.Router<Text>) {
   router.with(members.slow, group => {

@@ -5,7 +5,7 @@ import server/db
 import server/scenarios
 import server/test_db
 import ./fake_relay { FakeRelay }
-import ./helpers { log_in, new_post, publish, subscribe, with_server }
+import ./helpers { deliveries_become, log_in, new_post, publish, subscribe, with_server }
 
 with scenarios, Keys, keys.KeyChecks = helpers.fake_keys(), FakeRelay = fake_relay.new()
 
@@ -30,5 +30,21 @@ test "a delivery needs an approved post, and a subscriber has one of each post" 
 
     expect is_refused("update post set status = 'rejected' where id = 1")
     expect is_refused("update post set status = 'approved' where id = 2")
+  })
+}
+
+test "an accepted delivery can't be queued again, and a subscriber has one attempt at a time" {
+  with_server(() => {
+    mo = log_in()
+    _ = subscribe(mo, "ann")
+    publish(mo, "Lunch")
+    expect deliveries_become("accepted")
+    expect is_refused("update delivery set status = 'waiting'")
+
+    FakeRelay.treat("ann", :hang_up_after_message)
+    for subject in ["Dinner", "Supper"] { publish(mo, subject) }
+    expect deliveries_become("accepted in_review in_review")
+    expect not is_refused("update delivery set status = 'sending' where id = 2")
+    expect is_refused("update delivery set status = 'sending' where id = 3")
   })
 }

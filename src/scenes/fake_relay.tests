@@ -1,6 +1,7 @@
 // A mail relay that can refuse or break off at each step, differently for each recipient. The one
 // that comes with scenes treats every recipient alike.
 import net
+import sim
 import streams
 import tasks
 
@@ -15,7 +16,14 @@ pub type Behavior =
   | answer_late(Duration, Text)
 
 // One MAIL command and what followed it. `message` is none unless all of it arrived.
-pub data Transaction { at: Moment, sender: Text, recipients: List<Text>, message: Text? }
+// `is_kept` is whether the relay would pass it on, which it does even if its reply is lost.
+pub data Transaction {
+  at: Moment,
+  sender: Text,
+  recipients: List<Text> = [],
+  message: Text? = none,
+  is_kept: Bool = false,
+}
 
 pub port FakeRelay {
   // Sets what happens to mail for NAME@example.com from now on.
@@ -40,7 +48,13 @@ pub State is FakeRelay {
     @behaviors["{name}@example.com"] = behavior
   }
 
-  fn behavior_for(self, recipient: Str) -> Behavior { copy @behaviors.get(recipient) else :accept }
+  fn behavior_for(self, recipient: Str) -> Behavior {
+    if sim.should_fail("early hang-up") { return :hang_up_before_message }
+    if sim.should_fail("late hang-up") { return :hang_up_after_message }
+    if sim.should_fail("deferral") { return :answer_message("451 4.3.0 try later") }
+    copy @behaviors.get(recipient) else :accept
+  }
+
   fn set_sender_reply(edit self, reply: Str) { @reply_to_sender = reply }
   fn sender_reply(self) -> Text { @reply_to_sender }
   fn record(edit self, take transaction: Transaction) { @seen.push(transaction) }
@@ -61,7 +75,7 @@ pub fn serve() {
 
 fn converse(client: net.Conn) {
   var lines = streams.LineReader.new(1000)
-  var current = Transaction { at: Clock.now(), sender: "", recipients: [], message: none }
+  var current = Transaction { at: Clock.now(), sender: "" }
   var behavior = Behavior.accept
   client.add("220 relay.example\r\n")
   while client.next_line(edit lines) {
@@ -81,6 +95,11 @@ fn converse(client: net.Conn) {
     } else if line == "DATA" {
       client.add("354 go on\r\n")
       current.message = read_message(client, edit lines) else return
+      current.is_kept = match behavior {
+        :answer_message(reply) | :answer_late(_, reply) => reply.starts_with("2")
+        else => true
+      }
+
       FakeRelay.record(current)
       client.add("{final_reply(behavior) else return}\r\n")
     } else {

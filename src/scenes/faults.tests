@@ -1,0 +1,127 @@
+// The rules have to hold through races, restarts and outages.
+import keys
+import tasks
+import server/scenarios { becomes_true, kill, move_clock, send_sigterm, set_peer, start, wait }
+import ./fake_relay { FakeRelay, attempts_for }
+import ./helpers {
+  deliveries_become, delivery_statuses, log_in, new_post, publish, standing_of, subscribe,
+  with_server,
+}
+
+with scenarios, Keys, keys.KeyChecks = helpers.fake_keys(), FakeRelay = fake_relay.new()
+
+test "when many posts are approved at once, none is sent after the one that suspends" {
+  with_server(() => {
+    mo = log_in()
+    ann = subscribe(mo, "ann")
+    FakeRelay.treat("ann", :answer_late(1s, "550 5.1.1 no such user"))
+    tasks.each_index(5, i => publish(mo, "Post {i}"))
+
+    ended = ["bounced", "bounced", "bounced", "skipped", "skipped"]
+    expect becomes_true(30s, () => delivery_statuses().words().list().sorted() == ended)
+    expect attempts_for("ann").size == 3 and standing_of(mo, ann) == "suspended 3"
+  })
+}
+
+test "a deferred copy isn't sent to someone who has since left, or is over a lowered threshold" {
+  with_server(() => {
+    mo = log_in()
+    (ann, bo) = (subscribe(mo, "ann"), subscribe(mo, "bo"))
+    FakeRelay.treat("bo", :refuse_recipient("550 5.1.1 no such user"))
+    publish(mo, "First")
+    expect deliveries_become("accepted bounced")
+    for name in ["ann", "bo"] {
+      FakeRelay.treat(name, :refuse_recipient("450 4.2.0 greylisted"))
+    }
+
+    publish(mo, "Second")
+    expect becomes_true(10s, () => FakeRelay.transactions().size == 4)
+
+    expect mo.delete(ann).status() == 204
+    start(["BOUNCE_THRESHOLD=1"])
+    move_clock(5m)
+    expect deliveries_become("accepted bounced skipped skipped")
+    expect FakeRelay.transactions().size == 4 and standing_of(mo, bo) == "suspended 1"
+  })
+}
+
+// Starts a delivery to ann, and returns while the relay has the message and hasn't answered.
+fn begin_slow_delivery() {
+  mo = log_in()
+  _ = subscribe(mo, "ann")
+  FakeRelay.treat("ann", :answer_late(10s, "250 queued"))
+  publish(mo, "Lunch")
+  expect becomes_true(5s, () => attempts_for("ann").size == 1)
+}
+
+test "an attempt that a crash cuts short goes to review, and doesn't hold up the next post" {
+  with_server(() => {
+    begin_slow_delivery()
+    kill()
+    start([])
+    publish(log_in(), "Dinner")
+    expect deliveries_become("in_review accepted", 60s)
+    expect attempts_for("ann").size == 2
+  })
+}
+
+test "a shutdown waits for the relay's answer" {
+  with_server(() => {
+    begin_slow_delivery()
+    send_sigterm()
+    expect delivery_statuses() == "accepted"
+  })
+}
+
+test "an answer waits for a database that's briefly down" {
+  with_server(() => {
+    begin_slow_delivery()
+    wait(8s)
+    set_peer("sql", :down)
+    wait(4s)
+    set_peer("sql", :ok)
+    expect deliveries_become("accepted", 30s) and attempts_for("ann").size == 1
+  })
+}
+
+test "whatever fails, no copy is sent twice or goes missing, and no score is wrong" {
+  set_time_limit(5m)
+  deliver_through_faults(replay: "")
+}
+
+// This once made the server exit as it looked for its first admin.
+test "a server that loses its connections as it restarts carries on" {
+  steps = [1, 3, 6, 7].map(step => "random_fault(step, {step})").join(", ")
+  deliver_through_faults(replay: "{steps}, order(4091629824), dice(754472)")
+}
+
+fn deliver_through_faults(replay: Str) {
+  with_server(() => {
+    (mo, post) = (log_in(), new_post("Lunch"))
+    (ann, bo) = (subscribe(mo, "ann"), subscribe(mo, "bo"))
+    FakeRelay.treat("bo", :refuse_recipient("550 5.1.1 no such user"))
+
+    // This leaves time for a fault while the relay has the message and hasn't answered.
+    FakeRelay.treat("ann", :answer_late(500ms, "250 queued"))
+    simulate(replay: replay, () => {
+      _ = mo.post("{post}/approve", "")
+      wait(1500ms)
+    })
+
+    // The moderator may have had no answer, so they ask again. Then any retries fall due.
+    expect mo.post("{post}/approve", "").status() is 200 | 409
+    for _ in 0..12 {
+      statuses = delivery_statuses()
+      if not (statuses.contains("waiting") or statuses.contains("sending")) { break }
+      wait(5s)
+      move_clock(1h)
+    }
+
+    statuses = delivery_statuses()
+    [to_ann, to_bo] = statuses.words().list() else panic("there should be two deliveries")
+    copies = attempts_for("ann").count(each => each.is_kept)
+    expect (to_ann == "accepted" and copies == 1) or (to_ann == "in_review" and copies <= 1)
+    expect standing_of(mo, ann) == "active 0"
+    expect [("bounced", "active 1"), ("in_review", "active 0")].has((to_bo, standing_of(mo, bo)))
+  })
+}
