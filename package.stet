@@ -5,3 +5,9 @@ limits src/main.stet
   may listen on ($HOST or 127.0.0.1):($PORT or 8080)
   may connect to $DATABASE_URL, $SMTP
   nobody may use db.unchecked
+
+  // Mail only leaves through relay.send, and only the courier calls that.
+  only src/relay may use mail.Session.send_raw
+  only src/courier may use src/relay.send
+  nobody may use mail.send, mail.send_with, mail.Session.send, mail.Session.send_with
+  nobody may use mail.try_send, mail.try_send_smtp, mail.try_send_smtp_if

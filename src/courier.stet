@@ -33,6 +33,13 @@ data Envelope { recipient: smtp.Address, message: List<u8> }
 
 // Returns what to send, or none if nothing is to be sent now.
 fn begin(edit tx: Tx, delivery: Delivery, _was_cut_short: Bool) -> Envelope? {
+  // A copy only leaves on its turn, and once the start of its attempt is in this transaction.
+  claim if succeeds and result is not none {
+    delivery.progress.status is not :sending
+      and last turn(_, _, _) returned :start
+      and deliveries.advance(_, delivery, :start) returned _
+  }
+
   // An attempt began and its answer was never saved, as after a crash. The row itself says so,
   // which unlike the job's memory of it doesn't expire.
   if delivery.progress.status is :sending {
@@ -78,6 +85,12 @@ fn send(through: mail.Relay, envelope: Envelope) -> Answer {
 }
 
 fn save(edit tx: Tx, found: Delivery?, answer: Answer) {
+  // The score that's saved is one higher after a permanent rejection, and otherwise the same.
+  claim before save_standing(_, was, saved) {
+    saved.bounce_score
+      == was.standing.bounce_score + (if answer.outcome is :rejected { 1 } else { 0 })
+  }
+
   delivery = found else panic("a delivery is never deleted")
   subscriber = lock_subscriber(edit tx, delivery)
   threshold = list_settings.get().bounce_threshold

@@ -6,6 +6,7 @@ import settings
 import server/config
 import server/db { Db }
 import server/http
+import server/mail
 import server/session
 import server/session_sql
 import ./callers
@@ -18,6 +19,10 @@ import ./moderators { admin_role }
 import ./posts
 import ./relay
 import ./subscribers
+
+// Every attempt that this program makes carries exactly one recipient. package.stet rules out the
+// library's other ways to send mail.
+claim before mail.Session.send_raw(_, _, recipients, _, _) { recipients.size == 1 }
 
 fn add_routes(edit router: http.Router<Text>) {
   router.ignore_idempotency_keys()  // The state of its row stops any write from being done twice.
