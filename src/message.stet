@@ -32,6 +32,9 @@ const dropped_headers: [Str] = [
 // Other headers are left out of the fingerprint, since each server on the way adds its own.
 const identifying_headers: [Str] = ["message-id", "from", "date", "subject", "content-type"]
 
+// How much of a subject or a name is shown in a list of posts. The message keeps all of it.
+const max_listed_bytes = 1000
+
 pub fn read(incoming: [u8], list: smtp.Address, now: Moment) -> Message {
   normalized = with_crlf(incoming)
   (mail, problems) = mime.parse(normalized, mime.Limits {})
@@ -43,9 +46,9 @@ pub fn read(incoming: [u8], list: smtp.Address, now: Moment) -> Message {
   sender = sender_of(mail.headers) else fail Unreadable.no_single_sender
   fingerprint = fingerprint_of(mail)
   Message {
-    sender_name: printable(sender.name),
+    sender_name: for_listing(sender.name),
     sender_address: sender.address,
-    subject: printable(mail.headers.get_text("subject") else ""),
+    subject: for_listing(mail.headers.get_text("subject") else ""),
     bytes: concat([header_for_list(mail.headers, list, fingerprint, now), "\r\n", mail.body]),
     fingerprint,
   }
@@ -103,10 +106,11 @@ fn header_for_list(
   out
 }
 
-// An encoded word can hold any character, including a NUL, which Postgres can't store.
-fn printable(text: Str) -> Text {
+// Anyone can post, so a header may be huge. An encoded word can also hold any character, including
+// a NUL, which Postgres can't store.
+fn for_listing(text: Str) -> Text {
   var shown = ""
-  for char in text.chars {
+  for char in text.first_bytes(max_listed_bytes).chars {
     shown.push_char(if char.is_unsafe_to_print() { ' ' } else { char })
   }
 

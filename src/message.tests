@@ -96,6 +96,12 @@ expect read_text("From: a@b.example\nSubject: One\nSubject: Two\n\n") fails :rep
 expect read_text(multipart.trim_suffix("--outer--")) fails :malformed(:missing_final_boundary)
 expect read_text("From: a@b.example\nSubject: =?utf-8?Q?a=00b=0Ac?=\n\n").subject == "a b c"
 
+test "a huge subject is only shortened for the list of posts" {
+  subject = "é".repeat(5000)
+  message = read_text("From: a@b.example\nSubject: {subject}\n\n")
+  expect message.subject == "é".repeat(500) and message.bytes.contains(subject)
+}
+
 test "a damaged mail is refused, or else goes out well formed" (at: u16, junk: List<u8>) {
   cut = Int(at) % multipart.size
   incoming = concat([multipart.bytes[..cut], junk, multipart.bytes[cut..]])

@@ -1,0 +1,167 @@
+#!/usr/bin/env python3
+# Runs two copies of the built server on one database, with a real SMTP relay beside them. It's given
+# the program's path in PROGRAM, some free ports from PORT, and an empty database in DATABASE_URL.
+import collections
+import http.client
+import json
+import os
+import socket
+import socketserver
+import subprocess
+import threading
+import time
+
+PORT = int(os.environ["PORT"])
+RELAY_PORT = PORT + 2
+INBOUND_TOKEN = "the-mail-servers-token-for-tests"
+PASSWORD = "a password for tests"
+MAX_POST = 10 << 20
+
+attempts = []  # Each is a list of recipients, and the size of the message if all of it arrived.
+
+
+class Relay(socketserver.StreamRequestHandler):
+    """Treats a recipient by the start of their address: full, gone, flaky or anything else."""
+
+    def reply(self, text):
+        self.wfile.write(text.encode() + b"\r\n")
+
+    def handle(self):
+        recipients = []
+        self.reply("220 relay.example")
+        for line in self.rfile:
+            if line.startswith(b"RCPT"):
+                recipients.append(line.decode().split("<")[1].split(">")[0])
+                refusal = {"full": "452 4.2.2 full", "gone": "550 5.1.1 gone"}.get(recipients[-1][:4])
+                if refusal:
+                    attempts.append((recipients, None))
+                self.reply(refusal or "250 ok")
+            elif line.startswith(b"DATA"):
+                self.reply("354 go on")
+                message = bytearray()
+                while not message.endswith(b"\r\n.\r\n"):
+                    chunk = self.rfile.read1()
+                    if not chunk:
+                        return
+                    message += chunk
+                attempts.append((recipients, len(message)))
+                if recipients[0].startswith("flaky"):
+                    return
+                self.reply("250 queued")
+            elif line.startswith(b"QUIT"):
+                return
+            else:
+                self.reply("250 ok")
+
+
+class RelayServer(socketserver.ThreadingTCPServer):
+    allow_reuse_address = daemon_threads = True
+    request_queue_size = 64
+
+
+def start(port):
+    return subprocess.Popen([os.environ["PROGRAM"]], env={
+        **os.environ, "PORT": str(port), "SMTP": f"127.0.0.1:{RELAY_PORT}", "INBOUND_TOKEN": INBOUND_TOKEN,
+        "LIST_ADDRESS": "talk@lists.example", "BOUNCE_THRESHOLD": "1",
+        "ADMIN_NAME": "admin", "ADMIN_PASSWORD": PASSWORD,
+    })
+
+
+def wait_until(condition):
+    deadline = time.monotonic() + 90
+    while not condition():
+        assert time.monotonic() < deadline, "it took too long"
+        time.sleep(0.1)
+
+
+def is_listening(port):
+    with socket.socket() as probe:
+        return probe.connect_ex(("127.0.0.1", port)) == 0
+
+
+def call(method, path, body=None, token=None, status=200):
+    """Sends bytes as a mail and anything else as JSON. Returns the reply's JSON, or else its bytes."""
+    is_mail = isinstance(body, bytes)
+    headers = {"Content-Type": "message/rfc822" if is_mail else "application/json"}
+    if token:
+        headers["Authorization"] = f"Bearer {token}"
+    connection = http.client.HTTPConnection("127.0.0.1", PORT, timeout=60)
+    connection.request(method, path, body if is_mail or body is None else json.dumps(body), headers)
+    response = connection.getresponse()
+    content = response.read()
+    connection.close()
+    assert response.status == status, (method, path, response.status, content[:200])
+    return json.loads(content) if "json" in response.getheader("Content-Type", "") else content
+
+
+def hand_in(mail):
+    return call("POST", "/inbound", b"From: zoe@example.org\n" + mail, INBOUND_TOKEN, 201)["id"]
+
+
+def list_all(path, token):
+    page = call("GET", path, token=token)
+    items = page["items"]
+    while page.get("next"):
+        page = call("GET", f"{path}&after={page['next']}", token=token)
+        items += page["items"]
+    return items
+
+
+def deliver(post, token):
+    """Approves a post, and counts its deliveries by status once each has had an answer."""
+    path = f"/deliveries?post_id={post}"
+    call("POST", f"/posts/{post}/approve", token=token)
+    wait_until(lambda: all(each.get("last_answer") for each in list_all(path, token)))
+    return collections.Counter(each["status"] for each in list_all(path, token))
+
+
+def test_largest_posts(token):
+    call("POST", "/subscribers", {"address": "first@example.com"}, token, 201)
+    room = MAX_POST - len(b"From: zoe@example.org\n")
+    parts = b"Content-Type: multipart/mixed; boundary=b\n\n" + (b"--b\n\n" + b"x" * 1000 + b"\n") * 9990
+    for begin, filler in [
+        (b"\n", b"x" * 75 + b"\n"),
+        (b"\n", b"\n"),  # This doubles in size, since each line gains a CR.
+        (b"\n", b"\x01"),  # This is one line, and six times as large in JSON.
+        (b"Subject: " + b"\x80" * 1_000_000 + b"\n\n", b"x"),
+        (parts + b"--b--\n", b"x"),
+    ]:
+        post = hand_in((begin + filler * (room // len(filler) + 1))[:room])
+        assert call("GET", f"/posts/{post}", token=token)["status"] == "held"
+        size = len(call("GET", f"/posts/{post}/message", token=token))
+        assert deliver(post, token) == {"accepted": 1}
+        assert attempts[-1][1] > size >= MAX_POST
+
+    # A stranger's huge subjects mustn't swamp the moderators' list.
+    assert len(json.dumps(call("GET", "/posts", token=token))) < 10_000
+
+
+def test_hundreds_of_subscribers(token):
+    for kind, count in [("fine", 469), ("full", 10), ("gone", 10), ("flaky", 10)]:
+        for number in range(count):
+            call("POST", "/subscribers", {"address": f"{kind}{number}@example.com"}, token, 201)
+
+    attempts.clear()
+    statuses = deliver(hand_in(b"Subject: Lunch\n\nAt noon."), token)
+    assert statuses == {"accepted": 470, "waiting": 10, "bounced": 10, "in_review": 10}, statuses
+    assert all(len(recipients) == 1 for recipients, _ in attempts)
+    assert len({recipients[0] for recipients, _ in attempts}) == len(attempts) == 500
+    suspended = list_all("/subscribers?status=suspended", token)
+    assert [each["address"][:4] for each in suspended] == ["gone"] * 10
+
+    statuses = deliver(hand_in(b"Subject: Dinner\n\nAt six."), token)
+    assert statuses == {"accepted": 470, "waiting": 10, "in_review": 10}, statuses
+    assert len(attempts) == 990
+
+
+threading.Thread(target=RelayServer(("127.0.0.1", RELAY_PORT), Relay).serve_forever, daemon=True).start()
+servers = [start(PORT), start(PORT + 1)]
+try:
+    wait_until(lambda: is_listening(PORT) and is_listening(PORT + 1))
+    session = call("POST", "/login", {"name": "admin", "password": PASSWORD})["token"]
+    test_largest_posts(session)
+    test_hundreds_of_subscribers(session)
+finally:
+    for server in servers:
+        server.kill()
+        server.wait()
