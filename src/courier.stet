@@ -40,6 +40,15 @@ fn begin(edit tx: Tx, delivery: Delivery, _was_cut_short: Bool) -> Envelope? {
       and deliveries.advance(_, delivery, :start) returned _
   }
 
+  // Nothing is sent to someone who is suspended, has left or has reached the threshold.
+  claim if succeeds and result is not none {
+    any lock_subscriber(_, _) returned locked {
+      any list_settings.get() returned list {
+        locked.standing.status is :active and locked.standing.bounce_score < list.bounce_threshold
+      }
+    }
+  }
+
   // An attempt began and its answer was never saved, as after a crash. The row itself says so,
   // which unlike the job's memory of it doesn't expire.
   if delivery.progress.status is :sending {
@@ -90,6 +99,9 @@ fn save(edit tx: Tx, found: Delivery?, answer: Answer) {
     saved.bounce_score
       == was.standing.bounce_score + (if answer.outcome is :rejected { 1 } else { 0 })
   }
+
+  // The delivery is moved on by that same outcome.
+  claim before deliveries.advance(_, _, event) { event == :end(answer.outcome) }
 
   delivery = found else panic("a delivery is never deleted")
   subscriber = lock_subscriber(edit tx, delivery)
