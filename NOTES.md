@@ -14,3 +14,16 @@
 5. Once my score reaches the threshold I'm suspended, and nothing more is sent to me.
 6. A copy that may have arrived is never sent again, unless a moderator asks for that.
 7. A deferred copy is tried again, after a longer gap each time, until its tries run out.
+
+## Other rules
+- A post goes to those who are active when it's approved, and still are when their turn comes. Someone who joins or is reinstated later isn't sent what they missed.
+- Anyone may post, subscriber or not. The From header is shown as the sender wrote it, and isn't verified.
+- A mail that's handed in again, with the same Message-ID, From, Date, Subject, Content-Type and body, is the same post. The reply is then 200 and not 201.
+- A mail gets 422 if its MIME structure is damaged, it repeats its Subject, Content-Type or Content-Transfer-Encoding, or it isn't from exactly one address.
+- A post goes out as it came in, but without Bcc, requests for receipts, return paths and other lists' headers. It gains List-Id, List-Post and Precedence, and a Message-ID and a Date if it had none. A line of over 998 bytes is folded.
+- A post's `subject` and `sender_name` show their first 1,000 bytes, with control characters as spaces.
+- A subscriber's address is ASCII, and two that differ only in case are the same. Adding one that's known gets 409, even if they have left, so reinstate them instead.
+- A subscriber is sent one copy at a time, and posts may reach them out of order. An attempt that has begun isn't stopped by unsubscribing.
+- If the threshold is lowered, someone who is at or over it is suspended when their next delivery is due. Raising it reinstates nobody.
+- A relay that's down uses up a try, as any deferral does. A moderator may resend a delivery that was given up, and any resend has a fresh set of tries.
+- If the server dies during an attempt, or loses its database for more than a few seconds, that delivery goes to review, even if the message hadn't been handed over yet.

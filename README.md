@@ -1,3 +1,79 @@
 # Moderated List Bounce Keeper
 
-An HTTP service on Postgres that holds a mailing list's posts for approval, and delivers them one recipient at a time. SPEC.md describes it.
+An HTTP service on Postgres that runs one moderated mailing list. It holds each incoming post for approval, and sends an approved one to each subscriber separately. What happens next depends on the relay's answer:
+
+| The relay | The delivery becomes | The subscriber |
+|-|-|-|
+| accepts it | `accepted` | |
+| defers it, or can't be reached | `waiting`, for 5 minutes and then twice as long each time. After 11 tries it's `given_up` | |
+| refuses it for good | `bounced` | gets a point, and is `suspended` at the threshold |
+| may have it, but never answers | `in_review`, until a moderator decides | |
+
+A delivery is `sending` during an attempt, and `skipped` if its subscriber is no longer active when its turn comes. NOTES.md has the finer rules.
+
+## Running it
+
+Build it with `stet build`, which writes tmp/main. It needs Postgres 14 or later, and any number of copies can share the database.
+
+| Setting | |
+|-|-|
+| `DATABASE_URL` | The database |
+| `LIST_ADDRESS` | The address that people post to |
+| `INBOUND_TOKEN` | The secret of the mail server that hands in posts, of at least 16 bytes |
+| `SMTP` | The relay's HOST:PORT. It has to offer TLS, unless it's on this machine and needs no login |
+| `SMTP_LOGIN` | user:password@HOST, if the relay needs it |
+| `ADMIN_NAME`, `ADMIN_PASSWORD` | The first moderator, who adds the others |
+| `BOUNCE_THRESHOLD` | The score that suspends a subscriber. The default is 3 |
+| `BOUNCE_ADDRESS` | Each copy's envelope sender. The default is the list's address |
+| `HOST`, `PORT`, `HOSTS` | Where it listens (127.0.0.1:8080), and the names that it answers to |
+
+To try it on a development database, with each copy logged instead of sent:
+
+    export LIST_ADDRESS=talk@lists.example SMTP=log INBOUND_TOKEN=[REDACTED]
+    export ADMIN_NAME=admin ADMIN_PASSWORD=choose-a-password
+    kit/bin/with-database tmp/main
+
+Then, in another shell:
+
+    token=$(curl -s 127.0.0.1:8080/login --json '{"name": "admin", "password": "choose-a-password"}' |
+      sed 's/.*"token":"\([^"]*\)".*/\1/')
+    curl 127.0.0.1:8080/subscribers --json '{"address": "ann@example.com"}' -H "Authorization: Bearer $token"
+    printf 'From: zoe@example.org\nSubject: Lunch\n\nAt noon.\n' |
+      curl --fail 127.0.0.1:8080/inbound --data-binary @- -H 'Content-Type: message/rfc822' \
+        -H 'Authorization: Bearer [REDACTED]'
+    curl -X POST 127.0.0.1:8080/posts/1/approve -H "Authorization: Bearer $token"
+    curl 127.0.0.1:8080/deliveries -H "Authorization: Bearer $token"
+
+In production, have your mail server pipe the list's mail to `/inbound` in the same way. It should bounce the mail after a 413 or a 422, and try again after any other failure.
+
+## Routes
+
+`/inbound` takes the mail server's token, `/login` and `/healthz` are public, and the rest take a moderator's token. The lists of posts, subscribers and deliveries come in pages of up to 100: pass a page's `next` as `?after=`.
+
+| Route | |
+|-|-|
+| `POST /inbound` | Holds the raw mail in the body, of up to 10 MiB |
+| `GET /posts?status=` | The posts: `held`, `approved` or `rejected` |
+| `GET /posts/:id`, `GET /posts/:id/message` | A post's text, HTML and attachments, or the whole message |
+| `POST /posts/:id/approve`, `POST /posts/:id/reject` | Decides on a held post |
+| `POST /subscribers` | Adds `{"address"}` |
+| `GET /subscribers?status=&address=`, `GET /subscribers/:id` | Their scores and statuses: `active`, `suspended` or `unsubscribed` |
+| `DELETE /subscribers/:id`, `POST /subscribers/:id/reinstate` | Unsubscribes someone, or makes them active again with a score of 0 |
+| `GET /deliveries?status=&post_id=&subscriber_id=`, `GET /deliveries/:id` | Deliveries, with the relay's last answer. `?status=in_review` is the review queue |
+| `POST /deliveries/:id/review` | Takes `{"decision", "attempts"}`. The decision is `confirm` (it arrived), `drop` or `resend`, and `attempts` is the count that the delivery shows |
+| `POST /login`, `POST /logout`, `POST /password` | Take `{"name", "password"}`, nothing, and `{"old_password", "new_password"}` |
+| `GET /moderators`, `POST /moderators`, `DELETE /moderators/:id` | Lists them. An admin also adds `{"name", "password"}`, or disables one |
+
+## How sure it is
+
+**Proved:**
+- Every attempt carries exactly one recipient.
+- The score that's saved with an answer is one higher after a permanent rejection, and otherwise unchanged.
+- The scoring rule suspends an active subscriber exactly when their score has reached the threshold, and an attempt only starts for one who was read as active and below it.
+- In the rules for a delivery's status, an accepted one is final, an unknown outcome goes to review, and only a moderator's decision takes it out. Only a deferral or a moderator's resend leads to another attempt. The gaps grow, and the tries run out.
+
+The proofs don't see SQL, so it's only tested that those rules are given the right rows and that their results are stored. Reading the relay's replies is only tested too.
+
+**Checked by the database at each write:** a delivery can only be added for an approved post, and a decision on a post is final. A subscriber has one delivery of each post and one attempt under way at a time, and an accepted delivery stays accepted.
+
+**Only tested:** parsing mail, who may call each route, and that the rules hold through races, crashes and outages. test/run.py runs two built servers with 500 subscribers, and with the largest posts.
