@@ -1,6 +1,7 @@
 // Sends the deliveries that are due. An attempt is saved as begun, then the relay is called, and
 // then its answer is saved. Both transactions lock the delivery and then its subscriber.
 import smtp
+import sql
 import server/db { Tx }
 import server/jobs
 import server/jobs_sql
@@ -48,6 +49,25 @@ fn begin(edit tx: Tx, delivery: Delivery, _was_cut_short: Bool) -> Envelope? {
       }
     }
   }
+
+  // Beginning an attempt never changes a score. It only suspends someone who's at the threshold.
+  claim before save_standing(_, was, saved) {
+    saved.bounce_score == was.standing.bounce_score
+      and last lock_subscriber(_, delivery) returned was
+      and is_status_due(was.standing, saved)
+  }
+
+  // An attempt that was cut short is saved as unknown, and any other delivery gets its turn.
+  claim before deliveries.advance(_, moved, event) {
+    moved == delivery
+      and (if delivery.progress.status is :sending {
+        event is :end(:unknown)
+      } else {
+        last turn(_, _, _) returned event
+      })
+  }
+
+  claim if succeeds { save_standing called and deliveries.advance returned _ }
 
   // An attempt began and its answer was never saved, as after a crash. The row itself says so,
   // which unlike the job's memory of it doesn't expire.
@@ -100,8 +120,22 @@ fn save(edit tx: Tx, found: Delivery?, answer: Answer) {
       == was.standing.bounce_score + (if answer.outcome is :rejected { 1 } else { 0 })
   }
 
+  // It's saved for that delivery's subscriber, along with any suspension that it leads to.
+  claim before save_standing(_, was, saved) {
+    found is some(delivery)
+      and last lock_subscriber(_, delivery) returned was
+      and is_status_due(was.standing, saved)
+  }
+
   // The delivery is moved on by that same outcome.
-  claim before deliveries.advance(_, _, event) { event == :end(answer.outcome) }
+  claim before deliveries.advance(_, moved, event) {
+    found == some(moved) and event == :end(answer.outcome)
+  }
+
+  // Neither is saved without the other, and a rejection is counted once.
+  claim if succeeds {
+    save_standing.calls.size == 1 and deliveries.advance returned _
+  }
 
   delivery = found else panic("a delivery is never deleted")
   subscriber = lock_subscriber(edit tx, delivery)
@@ -114,11 +148,33 @@ fn save(edit tx: Tx, found: Delivery?, answer: Answer) {
     """)
 }
 
+// An active subscriber is suspended exactly when the saved score has reached the list's threshold.
+// Anyone else keeps their status.
+spec fn is_status_due(was: Standing, saved: Standing) -> Bool {
+  any list_settings.get() returned list {
+    if was.status is :active and saved.bounce_score >= list.bounce_threshold {
+      saved.status is :suspended
+    } else {
+      saved.status == was.status
+    }
+  }
+}
+
 fn lock_subscriber(edit tx: Tx, delivery: Delivery) -> Subscriber {
+  claim if succeeds {
+    any Tx.find_for_update<Subscriber, Subscriber, sql.Everyone, Int>(_, _, id) returned found {
+      id == delivery.subscriber_id and found == some(result)
+    }
+  }
+
   row.required(tx.find_for_update<Subscriber>(Subscriber.rows(), delivery.subscriber_id))
 }
 
 fn save_standing(edit tx: Tx, subscriber: Subscriber, standing: Standing) {
+  claim any Tx.save<Subscriber, sql.Everyone, Subscriber>(_, _, was, saved) returned _ {
+    was == subscriber and saved == Subscriber { ..subscriber, standing }
+  }
+
   tx.save(Subscriber.rows(), subscriber, Subscriber { ..subscriber, standing })
 }
 
