@@ -1,7 +1,7 @@
 // Sends the deliveries that are due. An attempt is saved as begun, then the relay is called, and
 // then its answer is saved. Both transactions lock the delivery and then its subscriber.
 import smtp
-import sql
+import sql { Row }
 import server/db { Tx }
 import server/jobs
 import server/jobs_sql
@@ -41,13 +41,22 @@ fn begin(edit tx: Tx, delivery: Delivery, _was_cut_short: Bool) -> Envelope? {
       and deliveries.advance(_, delivery, :start) returned _
   }
 
-  // Nothing is sent to someone who is suspended, has left or has reached the threshold.
-  claim if succeeds and result is not none {
-    any lock_subscriber(_, _) returned locked {
-      any list_settings.get() returned list {
-        locked.standing.status is :active and locked.standing.bounce_score < list.bounce_threshold
+  // The recipient is this delivery's subscriber, who isn't suspended, hasn't left and is below the
+  // threshold.
+  claim if succeeds and result is some(envelope) {
+    last lock_subscriber(_, delivery) returned locked
+      and envelope.recipient.as_str() == locked.address
+      and locked.standing.status is :active
+      and any list_settings.get() returned list {
+        locked.standing.bounce_score < list.bounce_threshold
       }
-    }
+  }
+
+  // The message is this delivery's post, which has been approved.
+  claim if succeeds and result is some(envelope) {
+    last find_post(_, delivery) returned stored
+      and stored.status is :approved
+      and envelope.message == stored.message
   }
 
   // Beginning an attempt never changes a score. It only suspends someone who's at the threshold.
@@ -84,13 +93,12 @@ fn begin(edit tx: Tx, delivery: Delivery, _was_cut_short: Bool) -> Envelope? {
   deliveries.advance(edit tx, delivery, event)
   if event is not :start { return none }
 
+  post = find_post(edit tx, delivery)
+  if post.status is not :approved { panic("only an approved post has deliveries") }
+
   Envelope {
     recipient: smtp.Address.parse(subscriber.address) else panic("it was checked as they joined"),
-    message: row.required(
-      tx.one<List<u8>>(
-        "select message from {Post.rows()} where id = {delivery.post_id} and status = 'approved'"
-      )
-    ),
+    message: post.message,
   }
 }
 
@@ -110,6 +118,13 @@ fn turn(standing: Standing, threshold: Threshold, is_busy: Bool) -> Event {
 }
 
 fn send(through: mail.Relay, envelope: Envelope) -> Answer {
+  // The relay is given this envelope, once, and its answer is the one that's passed on.
+  claim before relay.send(_, _, recipient, message) {
+    recipient == envelope.recipient and message == envelope.message
+  }
+
+  claim relay.send.calls.size == 1 and last relay.send returned result
+
   relay.send(through, list_settings.get().bounce_address, envelope.recipient, envelope.message)
 }
 
@@ -168,6 +183,18 @@ fn lock_subscriber(edit tx: Tx, delivery: Delivery) -> Subscriber {
   }
 
   row.required(tx.find_for_update<Subscriber>(Subscriber.rows(), delivery.subscriber_id))
+}
+
+data StoredPost is Row { id: Int, status: posts.Status, message: List<u8> }
+
+fn find_post(edit tx: Tx, delivery: Delivery) -> StoredPost {
+  claim if succeeds {
+    any Tx.find<StoredPost, sql.Writable<Post, sql.Everyone>, Int>(_, _, id) returned found {
+      id == delivery.post_id and found == some(result)
+    }
+  }
+
+  row.required(tx.find<StoredPost>(Post.rows(), delivery.post_id))
 }
 
 fn save_standing(edit tx: Tx, subscriber: Subscriber, standing: Standing) {

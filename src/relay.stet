@@ -23,7 +23,20 @@ const forwarding = mail.RawOptions { line_ends: :convert, long_lines: :fold, eig
 
 pub fn send(relay: Relay, sender: smtp.Address, recipient: smtp.Address, message: [u8]) -> Answer {
   claim before mail.Session.send_raw(_, _, to, _, _) { to == [recipient] }
-  claim mail.Session.send_raw.calls.size <= 1
+  claim mail.Session.send_raw.calls.size == 1
+
+  // The body is that message, and nothing else.
+  claim before mail.BodyWriter.write(_, bytes) { bytes == message }
+
+  // The outcome is what the relay's receipt says of that recipient.
+  claim if succeeds {
+    every mail.Session.send_raw(_, _, _, _, _) returned sent {
+      receipt_of(sent).recipients is [only]
+        and result.outcome == classify(only.status, receipt_of(sent).stage)
+    }
+  }
+
+  claim if mail.Session.send_raw failed _ { result.outcome is :deferred }
 
   var session = mail.new_session(relay, time_limits)
   sent = session.send_raw(sender, [recipient], forwarding, body => body.write(message)) catch e {
@@ -32,12 +45,15 @@ pub fn send(relay: Relay, sender: smtp.Address, recipient: smtp.Address, message
   }
 
   session.close()
-  receipt = match sent {
-    :accepted(r) | :partly_accepted(r) | :rejected(r) | :outcome_unknown(r) | :retry(r) => r
-  }
-
+  receipt = receipt_of(sent)
   [result] = receipt.recipients else panic("a receipt has one result for each recipient")
   Answer { outcome: classify(result.status, receipt.stage), detail: detail_of(receipt) }
+}
+
+fn receipt_of(sent: mail.SendResult) -> Receipt {
+  match sent {
+    :accepted(r) | :partly_accepted(r) | :rejected(r) | :outcome_unknown(r) | :retry(r) => r
+  }
 }
 
 fn classify(status: RecipientStatus, stage: Stage) -> Outcome {
