@@ -93,5 +93,64 @@ pub Migrations is db.Schema {
       "add_delivery_review",
       "alter table delivery add column reviewed_by text references st_member",
     ),
+
+    // `reviewed_by` stays after a resend, so a decision also says which attempt it's about.
+    db.step("add_reviewed_attempt", "alter table delivery add column reviewed_attempt bigint"),
+
+    // A second delivery of a post, or one of an unapproved post, can't be made out of another row.
+    db_rules.on_delete("delivery_is_kept", "delivery", "false"),
+    db_rules.on_update(
+      "delivery_keeps_its_post_and_subscriber",
+      "delivery",
+      "new.post_id = old.post_id and new.subscriber_id = old.subscriber_id",
+    ),
+    db_rules.on_insert(
+      "delivery_starts_waiting",
+      "delivery",
+      """
+        new.status = 'waiting' and new.attempts = 0 and new.deferrals = 0
+        and new.reviewed_attempt is null
+        """,
+    ),
+
+    // Any status that isn't on the left is final.
+    db_rules.on_update(
+      "delivery_follows_its_steps",
+      "delivery",
+      """
+        new.status = old.status or case old.status
+          when 'waiting' then new.status in ('sending', 'skipped')
+          when 'sending' then new.status in ('accepted', 'bounced', 'in_review', 'waiting', 'given_up')
+          when 'in_review' then new.status in ('confirmed', 'dropped', 'waiting')
+          when 'given_up' then new.status = 'waiting'
+          else false end
+        """,
+    ),
+
+    // So an attempt that was cut short can't simply be put back in the queue.
+    db_rules.on_update(
+      "attempts_and_deferrals_are_counted",
+      "delivery",
+      """
+        new.attempts = old.attempts + case
+          when old.status <> 'sending' and new.status = 'sending' then 1
+          else 0 end
+        and new.deferrals = case
+          when old.status = 'sending' and new.status in ('waiting', 'given_up') then old.deferrals + 1
+          when old.status <> 'waiting' and new.status = 'waiting' then 0
+          else old.deferrals end
+        """,
+    ),
+
+    db_rules.on_update(
+      "review_needs_a_moderator",
+      "delivery",
+      """
+        case when old.status in ('in_review', 'given_up') and new.status <> old.status
+          then new.reviewed_by is not null and new.reviewed_attempt = old.attempts
+          else (new.reviewed_by, new.reviewed_attempt)
+            is not distinct from (old.reviewed_by, old.reviewed_attempt) end
+        """,
+    ),
   ]
 }

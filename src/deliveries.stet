@@ -17,7 +17,15 @@ pub fn add_routes(edit router: http.Router<Text>) {
   router.change("POST /deliveries/:id/review", review)
 }
 
-pub data Delivery is Row { id: Int, post_id: Int, subscriber_id: Int, progress: Progress }
+// The last two fields say who made the latest decision in review, and about which attempt.
+pub data Delivery is Row {
+  id: Int,
+  post_id: Int,
+  subscriber_id: Int,
+  progress: Progress,
+  reviewed_by: Text?,
+  reviewed_attempt: Int?,
+}
 
 pub Delivery is tables.Shared {
   name = "delivery"
@@ -34,10 +42,14 @@ pub fn add_all(edit tx: Tx, post_id: Int) {
 
 // Saves what an event does to a delivery, which the caller has locked.
 pub fn advance(edit tx: Tx, delivery: Delivery, event: Event) {
-  progress = delivery.progress.after(event, Clock.now())
-    else fail error.conflict("That delivery is {delivery.progress.status}.", code: "wrong_status")
+  tx.save(Delivery.rows(), delivery, delivery.after(event))
+}
 
-  tx.save(Delivery.rows(), delivery, Delivery { ..delivery, progress })
+fn Delivery.after(self, event: Event) -> Delivery {
+  progress = @progress.after(event, Clock.now())
+    else fail error.conflict("That delivery is {@progress.status}.", code: "wrong_status")
+
+  Delivery { ..self, progress }
 }
 
 data View is Json, Row {
@@ -96,7 +108,11 @@ fn review(moderator: Moderator, edit tx: Tx, id: Int, given: Review) -> View {
     fail error.conflict("That delivery has had another number of attempts.", code: "stale_review")
   }
 
-  advance(edit tx, delivery, :review(given.decision))
-  tx.must_change("update {Delivery.rows()} set reviewed_by = {moderator.id} where id = {id}")
+  tx.save(Delivery.rows(), delivery, Delivery {
+    ..delivery.after(:review(given.decision)),
+    reviewed_by: copy moderator.id,
+    reviewed_attempt: given.attempts,
+  })
+
   show_delivery(moderator, edit tx, id)
 }

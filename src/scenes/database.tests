@@ -2,7 +2,7 @@
 import keys
 import sql
 import server/db
-import server/scenarios
+import server/scenarios { kill }
 import server/test_db
 import ./fake_relay { FakeRelay }
 import ./helpers { deliveries_become, log_in, new_post, publish, subscribe, with_server }
@@ -44,7 +44,13 @@ test "an accepted delivery can't be queued again, and a subscriber has one attem
     FakeRelay.treat("ann", :hang_up_after_message)
     for subject in ["Dinner", "Supper"] { publish(mo, subject) }
     expect deliveries_become("accepted in_review in_review")
-    expect not is_refused("update delivery set status = 'sending' where id = 2")
-    expect is_refused("update delivery set status = 'sending' where id = 3")
+    kill()
+    expect not is_refused("""
+      update delivery set status = 'waiting', reviewed_attempt = 1,
+        reviewed_by = (select id from st_member)
+      where status = 'in_review'
+      """)
+    expect not is_refused("update delivery set status = 'sending', attempts = 2 where id = 2")
+    expect is_refused("update delivery set status = 'sending', attempts = 2 where id = 3")
   })
 }

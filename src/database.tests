@@ -1,0 +1,160 @@
+// Tries plain statements on the tables, with no server, as a new route or an operator might.
+import fake_net
+import sql
+import server/test_db
+import ./progress { Status }
+
+with fake_net.Network = test_db.network(),
+  Net = fake_net.FakeNet {},
+  test_db.TestDb = test_db.new(Migrations.steps)
+
+// The database starts with the moderator mo, an approved post (1) and a held one (2).
+fn with_database(work: fn(take db.Database)) {
+  test_db.connect(db.all_read_committed(), connection => {
+    with db.Pool = db.new_pool(), db.Db = connection {
+      _ = db.execute("insert into st_member (id, name, stamp) values ('mo', 'mo', '1')")
+      _ = db.execute("""
+        insert into post
+          (fingerprint, status, decided_by, sender_name, sender_address, subject, message)
+        values ('1', 'approved', 'mo', '', '', '', ''), ('2', 'held', null, '', '', '', '')
+        """)
+    }
+
+    work(connection)
+  })
+}
+
+// Runs the statements in one transaction. Returns the rule that it broke, or "" if it was
+// committed.
+fn broken_rule(statements: [sql.Statement]) -> Text {
+  db.transaction(tx => for statement in statements { tx.must_change(statement) }) catch e {
+    return "{e}".trim_prefix("it broke the rule ")
+  }
+
+  ""
+}
+
+fn each_breaks(rule: Str, statements: [sql.Statement]) {
+  for at in 0..statements.size { expect broken_rule(statements[at..at + 1]) == rule }
+}
+
+// Changes a delivery's status, with everything that has to go with that change.
+fn move(id: Int, from: Status, to: Status) -> Text {
+  is_review = from is :in_review | :given_up
+  is_deferral = from is :sending and to is :waiting | :given_up
+  broken_rule([
+    """
+      update delivery set
+        status = {to},
+        attempts = attempts + case when {to is :sending} then 1 else 0 end,
+        deferrals = case
+          when {is_deferral} then deferrals + 1 when {to is :waiting} then 0 else deferrals end,
+        reviewed_by = case when {is_review} then 'mo' else reviewed_by end,
+        reviewed_attempt = case when {is_review} then attempts else reviewed_attempt end
+      where id = {id}
+      """,
+  ])
+}
+
+// Adds a subscriber and their delivery of post 1, which both get this id, and takes it to a status.
+fn add_delivery(id: Int, status: Status) {
+  address = "{id}@example.com"
+  expect broken_rule([
+    "insert into subscriber (id, address) values ({id}, {address})",
+    "insert into delivery (id, post_id, subscriber_id) values ({id}, 1, {id})",
+  ]) == ""
+
+  path: List<Status> = match status {
+    :waiting => []
+    :sending | :skipped => [status]
+    :accepted | :bounced | :in_review | :given_up => [:sending, status]
+    :confirmed | :dropped => [:sending, :in_review, status]
+  }
+
+  var from = Status.waiting
+  for to in path {
+    expect move(id, from, to) == ""
+    from = to
+  }
+}
+
+// The statuses that the proved rules can lead to from this one.
+fn next_statuses(status: Status) -> List<Status> {
+  events: List<progress.Event> = [
+    :start,
+    :skip,
+    :end(:accepted),
+    :end(:deferred),
+    :end(:rejected),
+    :end(:unknown),
+    :review(:confirm),
+    :review(:drop),
+    :review(:resend),
+  ]
+  [0, 10].flat_map(deferrals => {
+    was = progress.Progress { status, attempts: 1, deferrals, due_at: none }
+    events.filter_map(event => was.after(event, Moment.epoch())?.status)
+  })
+}
+
+test "the database allows just the changes of status that the proved rules make" {
+  with_database(connection => with db.Pool = db.new_pool(), db.Db = connection {
+    from = each(Status.all)
+    for id, to in Status.all {
+      if to == from { continue }
+      add_delivery(id, from)
+      expect (move(id, from, to) == "") == next_statuses(from).has(to)
+    }
+  })
+}
+
+test "a delivery only leaves review with a moderator's decision about its last attempt" {
+  with_database(connection => with db.Pool = db.new_pool(), db.Db = connection {
+    add_delivery(1, :in_review)
+    add_delivery(2, :given_up)
+    each_breaks("review_needs_a_moderator", [
+      "update delivery set status = 'waiting' where id = 1",
+      "update delivery set status = 'confirmed' where id = 1",
+      "update delivery set status = 'dropped', reviewed_by = 'mo' where id = 1",
+      "update delivery set status = 'dropped', reviewed_attempt = 1 where id = 1",
+      "update delivery set reviewed_by = 'mo', reviewed_attempt = 1 where id = 1",
+      "update delivery set status = 'waiting', deferrals = 0 where id = 2",
+    ])
+
+    // The decision to resend doesn't cover the attempt that it leads to.
+    expect move(1, :in_review, :waiting) == "" and move(1, :waiting, :sending) == ""
+    expect move(1, :sending, :in_review) == ""
+    expect broken_rule(["update delivery set status = 'waiting' where id = 1"])
+      == "review_needs_a_moderator"
+    expect move(1, :in_review, :waiting) == ""
+  })
+}
+
+test "an attempt can't be queued again without a deferral, or go uncounted" {
+  with_database(connection => with db.Pool = db.new_pool(), db.Db = connection {
+    add_delivery(1, :sending)
+    add_delivery(2, :waiting)
+    each_breaks("attempts_and_deferrals_are_counted", [
+      "update delivery set status = 'waiting' where id = 1",
+      "update delivery set attempts = 0 where id = 1",
+      "update delivery set status = 'sending' where id = 2",
+      "update delivery set deferrals = 5 where id = 2",
+    ])
+  })
+}
+
+test "a delivery can't be removed, added halfway, or turned into another" {
+  with_database(connection => with db.Pool = db.new_pool(), db.Db = connection {
+    add_delivery(1, :accepted)
+    expect broken_rule(["insert into subscriber (id, address) values (2, 'bo@example.com')"]) == ""
+
+    expect broken_rule(["delete from delivery"]) == "delivery_is_kept"
+    each_breaks("delivery_keeps_its_post_and_subscriber", [
+      "update delivery set post_id = 2",
+      "update delivery set subscriber_id = 2",
+    ])
+    expect broken_rule([
+      "insert into delivery (id, post_id, subscriber_id, status) values (2, 1, 2, 'accepted')",
+    ]) == "delivery_starts_waiting"
+  })
+}
