@@ -152,5 +152,64 @@ pub Migrations is db.Schema {
             is not distinct from (old.reviewed_by, old.reviewed_attempt) end
         """,
     ),
+
+    // `reinstated_by` stays too, so the count is what shows that a reinstatement is a new one.
+    db.step(
+      "add_reinstatements",
+      """
+        alter table subscriber
+          add column reinstatements bigint not null default 0,
+          add column reinstated_by text references st_member
+        """,
+    ),
+    db_rules.on_update(
+      "reinstating_needs_a_moderator",
+      "subscriber",
+      """
+        case when old.status <> 'active' and new.status = 'active'
+          then new.reinstated_by is not null and new.reinstatements = old.reinstatements + 1
+            and new.bounce_score = 0
+          else new.reinstatements = old.reinstatements end
+        """,
+    ),
+
+    // Each bounced delivery is a point, until a reinstatement forgives it. The rule counts them by
+    // `is_bounce`, since one that read `status` would be checked at every step of every delivery.
+    // A generated column would do, but can't be added while a server is running.
+    db.step(
+      "add_is_bounce",
+      """
+        alter table delivery add column is_bounce boolean not null default false;
+        update delivery set is_bounce = true where status = 'bounced';
+        create index bounces_by_subscriber on delivery (subscriber_id) where is_bounce;
+        create function set_is_bounce() returns trigger language plpgsql
+          as $$ begin new.is_bounce := new.status = 'bounced'; return new; end $$;
+        create trigger set_is_bounce before insert or update on delivery for each row
+          when (new.is_bounce <> (new.status = 'bounced')) execute function set_is_bounce()
+        """,
+    ),
+    db.step(
+      "add_forgiven_bounces",
+      """
+        alter table subscriber add column forgiven_bounces bigint not null default 0;
+        update subscriber set forgiven_bounces = (
+          select count(*) from delivery where subscriber_id = subscriber.id and is_bounce
+        ) - bounce_score
+        """,
+    ),
+    db_rules.always(
+      "score_counts_the_bounces",
+      "subscriber",
+      """
+        bounce_score + forgiven_bounces
+          = (select count(*) from delivery where subscriber_id = subscriber.id and is_bounce)
+        """,
+    ),
+    db_rules.on_update(
+      "only_reinstating_forgives",
+      "subscriber",
+      "new.forgiven_bounces = old.forgiven_bounces or new.reinstatements > old.reinstatements",
+    ),
+    db_rules.on_insert("subscriber_starts_clean", "subscriber", "new.bounce_score = 0"),
   ]
 }

@@ -42,6 +42,7 @@ fn each_breaks(rule: Str, statements: [sql.Statement]) {
 fn move(id: Int, from: Status, to: Status) -> Text {
   is_review = from is :in_review | :given_up
   is_deferral = from is :sending and to is :waiting | :given_up
+  points = if to is :bounced { 1 } else { 0 }
   broken_rule([
     """
       update delivery set
@@ -53,6 +54,7 @@ fn move(id: Int, from: Status, to: Status) -> Text {
         reviewed_attempt = case when {is_review} then attempts else reviewed_attempt end
       where id = {id}
       """,
+    "update subscriber set bounce_score = bounce_score + {points} where id = {id}",
   ])
 }
 
@@ -156,5 +158,57 @@ test "a delivery can't be removed, added halfway, or turned into another" {
     expect broken_rule([
       "insert into delivery (id, post_id, subscriber_id, status) values (2, 1, 2, 'accepted')",
     ]) == "delivery_starts_waiting"
+  })
+}
+
+test "a score rises by one with each bounced delivery, and in no other way" {
+  with_database(connection => with db.Pool = db.new_pool(), db.Db = connection {
+    add_delivery(1, :sending)
+    add_point: sql.Statement = "update subscriber set bounce_score = bounce_score + 1"
+    bounce: sql.Statement = "update delivery set status = 'bounced'"
+    defer: sql.Statement = "update delivery set status = 'waiting', deferrals = 1"
+
+    each_breaks("score_counts_the_bounces", [add_point, bounce])
+    expect broken_rule([defer, add_point]) == "score_counts_the_bounces"
+    expect broken_rule(["update delivery set is_bounce = true", add_point])
+      == "score_counts_the_bounces"
+    expect broken_rule([add_point, add_point, bounce]) == "score_counts_the_bounces"
+    expect broken_rule(["update subscriber set bounce_score = 1, forgiven_bounces = -1"])
+      == "only_reinstating_forgives"
+    expect broken_rule([
+      "insert into subscriber (id, address, bounce_score, forgiven_bounces) values (2, 'b', 1, -1)",
+    ]) == "subscriber_starts_clean"
+
+    expect broken_rule([add_point, bounce]) == ""
+    expect broken_rule([add_point, bounce]) == "score_counts_the_bounces"
+  })
+}
+
+test "a score only falls, and a suspension only ends, when a moderator reinstates" {
+  with_database(connection => with db.Pool = db.new_pool(), db.Db = connection {
+    add_delivery(1, :bounced)
+    suspend: sql.Statement = "update subscriber set status = 'suspended'"
+    expect broken_rule([suspend]) == ""
+
+    expect broken_rule(["update subscriber set bounce_score = 0"]) == "score_counts_the_bounces"
+    expect broken_rule(["update subscriber set bounce_score = 0, forgiven_bounces = 1"])
+      == "only_reinstating_forgives"
+    each_breaks("reinstating_needs_a_moderator", [
+      "update subscriber set status = 'active'",
+      "update subscriber set status = 'active', reinstatements = 1, reinstated_by = 'mo'",
+      "update subscriber set bounce_score = 0, forgiven_bounces = 1, reinstatements = 1",
+      """
+        update subscriber
+        set status = 'active', bounce_score = 0, forgiven_bounces = 1, reinstatements = 1
+        """,
+    ])
+
+    // One reinstatement doesn't cover the next suspension.
+    reinstate: sql.Statement = """
+      update subscriber set status = 'active', bounce_score = 0, forgiven_bounces = 1,
+        reinstatements = 1, reinstated_by = 'mo'
+      """
+    expect broken_rule([reinstate]) == "" and broken_rule([suspend]) == ""
+    expect broken_rule([reinstate]) == "reinstating_needs_a_moderator"
   })
 }

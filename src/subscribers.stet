@@ -70,6 +70,11 @@ fn reinstate(moderator: Moderator, edit tx: Tx, id: Int) -> View {
     fail error.conflict("That subscriber is active already.", code: "already_active")
   }
 
-  tx.save(Subscriber.rows(), subscriber, Subscriber { ..subscriber, standing: Standing {} })
+  tx.must_change("""
+    update {Subscriber.rows()} set
+      status = {Status.active}, bounce_score = 0, forgiven_bounces = forgiven_bounces + bounce_score,
+      reinstatements = reinstatements + 1, reinstated_by = {moderator.id}
+    where id = {id}
+    """)
   show_subscriber(moderator, edit tx, id)
 }

@@ -1,11 +1,14 @@
 // The database has to refuse these writes, which no route should ever try.
 import keys
 import sql
-import server/db
+import server/db { Schema }
 import server/scenarios { kill }
 import server/test_db
+import ../database
 import ./fake_relay { FakeRelay }
-import ./helpers { deliveries_become, log_in, new_post, publish, subscribe, with_server }
+import ./helpers {
+  deliveries_become, log_in, new_post, publish, standing_of, subscribe, with_rows, with_server,
+}
 
 with scenarios, Keys, keys.KeyChecks = helpers.fake_keys(), FakeRelay = fake_relay.new()
 
@@ -52,5 +55,28 @@ test "an accepted delivery can't be queued again, and a subscriber has one attem
       """)
     expect not is_refused("update delivery set status = 'sending', attempts = 2 where id = 2")
     expect is_refused("update delivery set status = 'sending', attempts = 2 where id = 3")
+  })
+}
+
+// Ann had three bounces, was reinstated, and has had one since.
+const earlier_rows: Sql = """
+  insert into st_member (id, name, stamp) values ('mo', 'mo', '1');
+  insert into subscriber (address, bounce_score) values ('ann@example.com', 1);
+  insert into post (fingerprint, status, decided_by, sender_name, sender_address, subject, message)
+    select n, 'approved', 'mo', '', '', '', '' from generate_series(1, 4) n;
+  insert into delivery (post_id, subscriber_id, status, attempts)
+    select id, 1, 'bounced', 1 from post
+  """
+
+test "a score from before the database counted bounces is kept, and goes on from there" {
+  with_rows([earlier_rows], database.Migrations.steps[..14], () => {
+    mo = log_in()
+    expect standing_of(mo, "/subscribers/1") == "active 1"
+
+    FakeRelay.treat("ann", :refuse_recipient("550 5.1.1 no such user"))
+    for subject in ["Lunch", "Dinner"] { publish(mo, subject) }
+    expect deliveries_become("bounced bounced bounced bounced bounced bounced")
+    expect standing_of(mo, "/subscribers/1") == "suspended 3"
+    expect mo.post("/subscribers/1/reinstate", "").int_at("bounce_score") == 0
   })
 }

@@ -2,6 +2,7 @@
 // and clock.
 import json
 import keys { FakeKeys }
+import sql
 import server/db { Schema }
 import server/scenarios { Reply, TestClient, anonymous, as_user, becomes_true }
 import server/test_db
@@ -17,15 +18,24 @@ pub fn fake_keys() -> FakeKeys {
   FakeKeys.with_keys([("DATABASE_URL", "".bytes), ("INBOUND_TOKEN", inbound_token.bytes)])
 }
 
-pub fn with_server(scene: fn()) {
+pub fn with_server(scene: fn()) { with_rows([], scene: scene) }
+
+// The database starts with these migrations and rows, and the server runs any later migrations.
+pub fn with_rows(inserts: [Sql], steps: [db.Step] = database.Migrations.steps, scene: fn()) {
   settings: [Str] = [
     "ADMIN_NAME=admin",
     "ADMIN_PASSWORD={password}",
     "LIST_ADDRESS=talk@lists.example",
     "SMTP={fake_relay.address}",
   ]
-  steps = database.Migrations.steps
-  test_db.run(main.main, steps, settings: settings, beside: fake_relay.serve, scene)
+  test_db.run(
+    main.main,
+    steps,
+    settings: settings,
+    inserts: inserts,
+    beside: fake_relay.serve,
+    scene,
+  )
 }
 
 pub fn credentials(name: Str, secret: Str = password) -> Text {
