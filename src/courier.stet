@@ -78,6 +78,17 @@ fn begin(edit tx: Tx, delivery: Delivery, _was_cut_short: Bool) -> Envelope? {
 
   claim if succeeds { save_standing called and deliveries.advance returned _ }
 
+  // Someone in good standing never misses a post, and an attempt that's saved as begun is made.
+  claim before deliveries.advance(_, _, event) {
+    if event is :skip {
+      last save_standing(_, _, saved) returned _ and saved.status is not :active
+    }
+  }
+
+  claim if succeeds {
+    (result is not none) == deliveries.advance(_, _, :start) called
+  }
+
   // An attempt began and its answer was never saved, as after a crash. The row itself says so,
   // which unlike the job's memory of it doesn't expire.
   if delivery.progress.status is :sending {
@@ -157,6 +168,10 @@ fn save(edit tx: Tx, found: Delivery?, answer: Answer) {
   threshold = list_settings.get().bounce_threshold
   save_standing(edit tx, subscriber, subscriber.standing.after(answer.outcome, threshold))
   deliveries.advance(edit tx, delivery, :end(answer.outcome))
+  save_answer(edit tx, delivery, answer)
+}
+
+fn save_answer(edit tx: Tx, delivery: Delivery, answer: Answer) {
   tx.must_change("""
     update {Delivery.rows()} set last_answer = {answer.detail}, answered_at = now()
     where id = {delivery.id}

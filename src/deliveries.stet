@@ -42,7 +42,23 @@ pub fn add_all(edit tx: Tx, post_id: Int) {
 
 // Saves what an event does to a delivery, which the caller has locked.
 pub fn advance(edit tx: Tx, delivery: Delivery, event: Event) {
+  // A moderator's decision has to come through `review`, which says whose it is.
+  proved require event is not :review(_)
+
+  // What's saved is what the rules make of that event, and nothing else changes.
+  claim before Tx.save<Delivery, sql.Everyone, Delivery>(_, _, was, saved) {
+    was == delivery
+      and saved == Delivery { ..delivery, progress: saved.progress }
+      and follows(was, event, saved)
+  }
+
+  claim if succeeds { Tx.save called }
+
   tx.save(Delivery.rows(), delivery, delivery.after(event))
+}
+
+spec fn follows(was: Delivery, event: Event, saved: Delivery) -> Bool {
+  any Clock.now() returned now { was.progress.after(event, now) == some(saved.progress) }
 }
 
 fn Delivery.after(self, event: Event) -> Delivery {
@@ -103,6 +119,16 @@ fn show_delivery(_: Moderator, edit tx: Tx, id: Int) -> View {
 data Review is Json { decision: Decision, attempts: Int }
 
 fn review(moderator: Moderator, edit tx: Tx, id: Int, given: Review) -> View {
+  // The decision is saved in the caller's name, for the delivery and the attempt that they meant.
+  claim before Tx.save<Delivery, sql.Everyone, Delivery>(_, _, was, saved) {
+    last Tx.find_for_update<Delivery, Delivery, sql.Everyone, Int>(_, _, id) returned some(was)
+      and was.progress.attempts == given.attempts
+      and follows(was, :review(given.decision), saved)
+      and saved.reviewed_by == some(moderator.id)
+  }
+
+  claim if succeeds { Tx.save called }
+
   delivery = error.found(tx.find_for_update<Delivery>(Delivery.rows(), id))
   if delivery.progress.attempts != given.attempts {
     fail error.conflict("That delivery has had another number of attempts.", code: "stale_review")

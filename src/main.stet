@@ -24,6 +24,26 @@ import ./subscribers
 // library's other ways to send mail.
 claim before mail.Session.send_raw(_, _, recipients, _, _) { recipients.size == 1 }
 
+// So that the courier's claims cover every attempt, only it sends, scores or moves a delivery on.
+claim never uses relay.send except [courier.send]
+claim never uses courier.send except [courier.run]
+claim never uses courier.save_standing except [courier.begin, courier.save]
+claim never uses deliveries.advance except [courier.begin, courier.save]
+
+// Only these write to the database. One that's added needs claims like theirs.
+claim never uses Db.write except [
+  courier.save_standing,
+  courier.save_answer,
+  deliveries.add_all,
+  deliveries.advance,
+  deliveries.review,
+  posts.hold,
+  moderation.decide,
+  subscribers.subscribe,
+  subscribers.unsubscribe,
+  subscribers.reinstate,
+]
+
 fn add_routes(edit router: http.Router<Text>) {
   router.ignore_idempotency_keys()  // The state of its row stops any write from being done twice.
   moderators.add_routes(edit router)
