@@ -1,5 +1,6 @@
 // The rules have to hold through races, restarts and outages.
 import keys
+import sim { FaultKind }
 import tasks
 import server/scenarios { becomes_true, kill, move_clock, send_sigterm, set_peer, start, wait }
 import ./fake_relay { FakeRelay, attempts_for }
@@ -84,18 +85,41 @@ test "an answer waits for a database that's briefly down" {
   })
 }
 
+data Faults {
+  only: List<FaultKind> = FaultKind.all,
+  except: List<FaultKind> = [],
+  replay: Text = "",
+}
+
+fn Faults.during(self, work: fn()) { simulate(@only, @except, @replay, work) }
+
+// Every fault is in one of these, and each is small enough for --thorough to try all that it has.
+const fault_groups: List<Faults> = [
+  Faults { only: [] },
+  Faults { only: [:lost_request] },
+  Faults { only: [:lost_reply] },
+  Faults { only: [:slow, :cut_short] },
+  Faults { except: [:lost_request, :lost_reply, :slow, :cut_short] },
+]
+
 test "whatever fails, no copy is sent twice or goes missing, and no score is wrong" {
   set_time_limit(5m)
-  deliver_through_faults(replay: "")
+  deliver_through_faults(Faults {})
+}
+
+// That simulation mixes faults of every kind, and only has room for a sample of them.
+test "whichever one thing fails, no copy is sent twice or goes missing, and no score is wrong" {
+  set_time_limit(5m)
+  deliver_through_faults(each(fault_groups))
 }
 
 // This once made the server exit as it looked for its first admin.
 test "a server that loses its connections as it restarts carries on" {
   steps = [1, 3, 6, 7].map(step => "random_fault(step, {step})").join(", ")
-  deliver_through_faults(replay: "{steps}, order(4091629824), dice(754472)")
+  deliver_through_faults(Faults { replay: "{steps}, order(4091629824), dice(754472)" })
 }
 
-fn deliver_through_faults(replay: Str) {
+fn deliver_through_faults(faults: Faults) {
   with_server(() => {
     (mo, post) = (log_in(), new_post("Lunch"))
     (ann, bo) = (subscribe(mo, "ann"), subscribe(mo, "bo"))
@@ -103,19 +127,14 @@ fn deliver_through_faults(replay: Str) {
 
     // This leaves time for a fault while the relay has the message and hasn't answered.
     FakeRelay.treat("ann", :answer_late(500ms, "250 queued"))
-    simulate(replay: replay, () => {
+    faults.during(() => {
       _ = mo.post("{post}/approve", "")
       wait(1500ms)
     })
 
     // The moderator may have had no answer, so they ask again. Then any retries fall due.
     expect mo.post("{post}/approve", "").status() is 200 | 409
-    for _ in 0..12 {
-      statuses = delivery_statuses()
-      if not (statuses.contains("waiting") or statuses.contains("sending")) { break }
-      wait(5s)
-      move_clock(1h)
-    }
+    finish_deliveries()
 
     statuses = delivery_statuses()
     [to_ann, to_bo] = statuses.words().list() else panic("there should be two deliveries")
@@ -123,5 +142,18 @@ fn deliver_through_faults(replay: Str) {
     expect (to_ann == "accepted" and copies == 1) or (to_ann == "in_review" and copies <= 1)
     expect standing_of(mo, ann) == "active 0"
     expect [("bounced", "active 1"), ("in_review", "active 0")].has((to_bo, standing_of(mo, bo)))
+
+    // Review isn't a way out when nothing has failed.
+    if faults.only.is_empty() { expect statuses == "accepted bounced" }
   })
+}
+
+// Lets time pass until no delivery is waiting or under way.
+fn finish_deliveries() {
+  for _ in 0..12 {
+    statuses = delivery_statuses()
+    if not (statuses.contains("waiting") or statuses.contains("sending")) { break }
+    wait(5s)
+    move_clock(1h)
+  }
 }
