@@ -5,7 +5,7 @@ import tasks
 import server/scenarios { becomes_true, kill, move_clock, send_sigterm, set_peer, start, wait }
 import ./fake_relay { FakeRelay, attempts_for }
 import ./helpers {
-  deliveries_become, delivery_statuses, log_in, new_post, publish, standing_of, subscribe,
+  deliveries_become, delivery_statuses, log_in, new_post, publish, review, standing_of, subscribe,
   with_server,
 }
 
@@ -145,6 +145,45 @@ fn deliver_through_faults(faults: Faults) {
 
     // Review isn't a way out when nothing has failed.
     if faults.only.is_empty() { expect statuses == "accepted bounced" }
+  })
+}
+
+test "whichever one thing fails, a resend is made once, and its deferral is retried and not scored" {
+  set_time_limit(5m)
+  faults = each(fault_groups)
+  with_server(() => {
+    mo = log_in()
+    ann = subscribe(mo, "ann")
+    FakeRelay.treat("ann", :hang_up_after_message)
+    publish(mo, "Lunch")
+    expect deliveries_become("in_review")
+
+    FakeRelay.treat("ann", :answer_late(200ms, "451 4.3.0 try later"))
+    faults.during(() => {
+      _ = review(mo, 1, "resend", 1)
+      wait(1s)
+    })
+
+    // That's long enough for the faults to reach the saving of the deferral.
+    if faults.only.is_empty() {
+      expect mo.get("/deliveries/1").text_at("last_answer") == "451 4.3.0 try later"
+    }
+
+    // The moderator may have had no answer, so they ask again. Then the retry falls due.
+    FakeRelay.treat("ann", :accept)
+    expect review(mo, 1, "resend", 1).status() is 200 | 409
+    finish_deliveries()
+
+    // The relay kept the first copy, so the one resend allows a second and no more.
+    (shown, attempts) = (mo.get("/deliveries/1"), attempts_for("ann"))
+    (status, copies) = (shown.text_at("status"), attempts.count(each => each.is_kept))
+    expect (status == "accepted" and copies == 2) or (status == "in_review" and copies <= 2)
+    expect shown.int_at("attempts") >= max(attempts.size, 2)
+    expect standing_of(mo, ann) == "active 0"
+
+    if faults.only.is_empty() {
+      expect status == "accepted" and attempts.map(each => each.is_kept) == [true, false, true]
+    }
   })
 }
 

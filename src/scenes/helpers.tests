@@ -80,6 +80,11 @@ pub fn publish(moderator: TestClient, subject: Str) {
   expect moderator.post("{new_post(subject)}/approve", "").status() == 200
 }
 
+pub fn review(moderator: TestClient, id: Int, decision: Str, attempts: Int) -> Reply {
+  body = json.object().put("decision", decision).put("attempts", attempts).finish()
+  moderator.post("/deliveries/{id}/review", body)
+}
+
 // Returns each delivery's status, in order of their posts and then of their subscribers.
 pub fn delivery_statuses() -> Text {
   test_db.rows("select status from delivery order by id").map(row => row[0] else "").join(" ")

@@ -1,16 +1,10 @@
-import json
 import keys
 import tasks
-import server/scenarios { Reply, TestClient, becomes_true, consistently, move_clock }
+import server/scenarios { becomes_true, consistently, move_clock }
 import ./fake_relay { FakeRelay, attempts_for }
-import ./helpers { deliveries_become, log_in, publish, standing_of, subscribe, with_server }
+import ./helpers { deliveries_become, log_in, publish, review, standing_of, subscribe, with_server }
 
 with scenarios, Keys, keys.KeyChecks = helpers.fake_keys(), FakeRelay = fake_relay.new()
-
-fn review(moderator: TestClient, id: Int, decision: Str, attempts: Int) -> Reply {
-  body = json.object().put("decision", decision).put("attempts", attempts).finish()
-  moderator.post("/deliveries/{id}/review", body)
-}
 
 test "a moderator confirms, drops or resends what's in review, and nothing else" {
   with_server(() => {
