@@ -3,6 +3,7 @@ import keys
 import sim { FaultKind }
 import tasks
 import server/scenarios { becomes_true, kill, move_clock, send_sigterm, set_peer, start, wait }
+import server/test_db
 import ./fake_relay { FakeRelay, attempts_for }
 import ./helpers {
   deliveries_become, delivery_statuses, log_in, new_post, publish, review, standing_of, subscribe,
@@ -43,6 +44,25 @@ test "a deferred copy isn't sent to someone who has since left, or is over a low
     move_clock(5m)
     expect deliveries_become("accepted bounced skipped skipped")
     expect FakeRelay.transactions().size == 4 and standing_of(mo, bo) == "suspended 1"
+  })
+}
+
+test "a rejection that races with leaving and being reinstated is counted once, or forgiven" {
+  with_server(() => {
+    mo = log_in()
+    ann = subscribe(mo, "ann")
+    FakeRelay.treat("ann", :answer_late(1s, "550 5.1.1 no such user"))
+    publish(mo, "Lunch")
+    expect becomes_true(5s, () => attempts_for("ann").size == 1)
+    expect mo.delete(ann).status() == 204
+
+    // The relay's answer comes before, during or after the two requests.
+    wait(attempts_for("ann")[0].at + 1s - Clock.now() + 20ms * each(-4..=4))
+    statuses = tasks.map_index(2, _ => mo.post("{ann}/reinstate", "").status())
+    expect statuses.sorted() == [200, 409] and deliveries_become("bounced")
+
+    scored = test_db.rows("select bounce_score + forgiven_bounces, reinstatements from subscriber")
+    expect scored == [["1", "1"]] and standing_of(mo, ann).starts_with("active")
   })
 }
 
