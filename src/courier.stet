@@ -78,13 +78,14 @@ fn begin(edit tx: Tx, delivery: Delivery, _was_cut_short: Bool) -> Envelope? {
 
   claim if succeeds { save_standing called and deliveries.advance returned _ }
 
-  // Someone in good standing never misses a post, and an attempt that's saved as begun is made.
+  // Someone in good standing is never skipped.
   claim before deliveries.advance(_, _, event) {
     if event is :skip {
       last save_standing(_, _, saved) returned _ and saved.status is not :active
     }
   }
 
+  // An attempt that's saved as begun has something to send.
   claim if succeeds {
     (result is not none) == deliveries.advance(_, _, :start) called
   }
@@ -213,9 +214,11 @@ fn find_post(edit tx: Tx, delivery: Delivery) -> StoredPost {
 }
 
 fn save_standing(edit tx: Tx, subscriber: Subscriber, standing: Standing) {
-  claim any Tx.save<Subscriber, sql.Everyone, Subscriber>(_, _, was, saved) returned _ {
+  claim before Tx.save<Subscriber, sql.Everyone, Subscriber>(_, _, was, saved) {
     was == subscriber and saved == Subscriber { ..subscriber, standing }
   }
+
+  claim Tx.save.calls.size == 1
 
   tx.save(Subscriber.rows(), subscriber, Subscriber { ..subscriber, standing })
 }

@@ -26,11 +26,13 @@ claim before mail.Session.send_raw(_, _, recipients, _, _) { recipients.size == 
 
 // So that the courier's claims cover every attempt, only it sends, scores or moves a delivery on.
 claim never uses relay.send except [courier.send]
+claim never uses courier.begin except [courier.run]
 claim never uses courier.send except [courier.run]
+claim never uses courier.save except [courier.run]
 claim never uses courier.save_standing except [courier.begin, courier.save]
 claim never uses deliveries.advance except [courier.begin, courier.save]
 
-// Only these write to the database. One that's added needs claims like theirs.
+// Only these write to the list's tables, so a new route can't go round them unnoticed.
 claim never uses Db.write except [
   courier.save_standing,
   courier.save_answer,

@@ -85,6 +85,11 @@ pub fn Progress.after(self, event: Event, now: Moment) -> Progress? {
       })
   }
 
+  // The courier never loses sight of a delivery that it hasn't finished with.
+  claim if result is some(next) and next.status is :waiting | :sending {
+    next.due_at is not none or (@status is :waiting and @due_at is none)
+  }
+
   match (@status, event) {
     // It stays due, so that it's found again if the server dies during the attempt.
     (:waiting, :start) => Progress { ..self, status: :sending, attempts: @attempts + 1 }

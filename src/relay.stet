@@ -39,7 +39,11 @@ pub fn send(relay: Relay, sender: smtp.Address, recipient: smtp.Address, message
   claim if mail.Session.send_raw failed _ { result.outcome is :deferred }
 
   var session = mail.new_session(relay, time_limits)
-  sent = session.send_raw(sender, [recipient], forwarding, body => body.write(message)) catch e {
+  sent = session.send_raw(sender, [recipient], forwarding, body => {
+    claim mail.BodyWriter.write.calls.size == 1
+
+    body.write(message)
+  }) catch e {
     // The line that completes the message wasn't sent, so the relay discards it.
     return Answer { outcome: :deferred, detail: "{e}" }
   }
