@@ -8,9 +8,9 @@
 
 ## Rules that must always hold
 1. Nobody is sent a post that a moderator hasn't approved.
-2. Each copy is sent by itself, to exactly one recipient.
+2. Each copy is sent by itself, to exactly one recipient, who is that delivery's subscriber.
 3. No subscriber has more than one accepted delivery of a post.
-4. Only a permanent rejection raises my bounce score. A deferral never changes it.
+4. Only a permanent rejection raises my bounce score. A deferral never changes it, and only a moderator's reinstatement lowers it.
 5. Once my score reaches the threshold I'm suspended, and nothing more is sent to me.
 6. A copy that may have arrived is never sent again, unless a moderator asks for that.
 7. A deferred copy is tried again, after a longer gap each time, until its tries run out.
@@ -26,4 +26,5 @@
 - A subscriber is sent one copy at a time, and posts may reach them out of order. An attempt that has begun isn't stopped by unsubscribing.
 - If the threshold is lowered, someone who is at or over it is suspended when their next delivery is due. Raising it reinstates nobody.
 - A relay that's down uses up a try, as any deferral does. A moderator may resend a delivery that was given up, and any resend has a fresh set of tries.
+- An operator can't delete a delivery or adjust a score by hand in SQL, since the database refuses it. For the same reason, a build from before the migration `add_reviewed_attempt` still delivers posts, but its reviews and reinstatements get 500.
 - If the server dies during an attempt, or loses its database for more than a few seconds, that delivery goes to review, even if the message hadn't been handed over yet.

@@ -68,12 +68,27 @@ In production, have your mail server pipe the list's mail to `/inbound` in the s
 
 **Proved:**
 - Every attempt carries exactly one recipient.
-- The score that's saved with an answer is one higher after a permanent rejection, and otherwise unchanged.
-- The scoring rule suspends an active subscriber exactly when their score has reached the threshold, and an attempt only starts for one who was read as active and below it.
-- In the rules for a delivery's status, an accepted one is final, an unknown outcome goes to review, and only a moderator's decision takes it out. Only a deferral or a moderator's resend leads to another attempt. The gaps grow, and the tries run out.
+- The copy that the courier prepares is addressed to that delivery's subscriber, and holds that delivery's post. The relay is handed that recipient and that message, at most once for each attempt.
+- An attempt only starts for a subscriber who was read as active and below the threshold, and a delivery is only skipped if its subscriber isn't.
+- The score that's saved with an answer is one higher after a permanent rejection, and otherwise unchanged. The one that's saved as an attempt begins is unchanged.
+- Both times, an active subscriber is saved as suspended exactly when that score has reached the threshold, and anyone else keeps their status.
+- The status that the courier or a review saves for a delivery follows these rules. An accepted or confirmed one is final. An unknown outcome, or an attempt that was cut short, goes to review. Only a moderator's decision takes it out, and that's saved in their name. Only a deferral or a moderator's resend leads to another attempt. The gaps grow, and the tries run out.
+- Only the functions that src/main.stet lists write to the list's tables, and only the courier sends mail.
 
-The proofs don't see SQL, so it's only tested that those rules are given the right rows and that their results are stored. Reading the relay's replies is only tested too.
+**Where the proofs stop.** They see which row is asked for and which values are saved, but not what the SQL does. They trust the job library to carry a prepared copy to the sender, and its answer back, and the mail library to read the relay's replies. The writes that approve a post, add its deliveries, note the relay's words, or add, unsubscribe or reinstate someone have no proof. All of that is tested.
 
-**Checked by the database at each write:** a delivery can only be added for an approved post, and a decision on a post is final. A subscriber has one delivery of each post and one attempt under way at a time, and an accepted delivery stays accepted.
+**Checked on every attempt:** the post is read again, and nothing is sent unless it's approved.
 
-**Only tested:** parsing mail, who may call each route, and that the rules hold through races, crashes and outages. test/run.py runs two built servers with 500 subscribers, and with the largest posts.
+**Checked by the database at each write,** whichever program makes it:
+- A delivery can only be added for an approved post, and a decision on a post is final.
+- A subscriber has one delivery of each post, and one attempt under way at a time. A delivery is never deleted, or moved to another post or subscriber.
+- A delivery starts as `waiting`, and takes only the steps that the proved rules do. `accepted`, `confirmed`, `bounced`, `dropped` and `skipped` are final, and an attempt only goes back to `waiting` if it's counted as a deferral.
+- A delivery only leaves `in_review` or `given_up` by a write that names a moderator and its latest attempt.
+- A score is the number of that subscriber's bounced deliveries, less those that were forgiven. Only a reinstatement forgives them or makes someone active again, and it has to name a moderator.
+
+The database doesn't know the threshold or what the relay said, and can't tell whether the moderator who is named really asked.
+
+**Only tested:** parsing mail, reading the settings, who may call each route, and that the rules hold through races, crashes and outages.
+- Two simulations try each of their single faults: a post that's accepted for one subscriber and rejected for another, and a moderator's resend that's deferred and then retried. Faults in combination, and orders of tasks, are only sampled. The "Partly tested" rows of `stet test --thorough` are those samples.
+- Generated histories of posts, retries, reviews and reinstatements are compared with a plain model.
+- test/run.py runs two built servers with 500 subscribers, and with the largest posts.
