@@ -39,6 +39,27 @@ test "a moderator sees the sender, both versions of the text, and each attachmen
   }
 }
 
+test "a moderator sees every version of the text, and not just the last" {
+  message = read_text("""
+    From: zoe@example.org
+    Content-Type: multipart/alternative; boundary=b
+
+    --b
+
+    Lunch at noon
+    --b
+    Content-Type: text/html
+
+    <p>Buy pills</p>
+    --b
+    Content-Type: text/html
+
+    <p>Lunch at noon</p>
+    --b--
+    """)
+  expect content_of(message.bytes).html == "<p>Buy pills</p>\n<p>Lunch at noon</p>"
+}
+
 test "the list swaps its own headers for those of the journey, and leaves the rest" {
   message = read_text("""
     From zoe@example.org Mon Mar  1 09:00:00 2027
