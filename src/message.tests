@@ -135,3 +135,48 @@ test "a damaged mail is refused, or else goes out well formed" (at: u16, junk: L
   expect not "{message.subject}{message.sender_name}{message.sender_address}".has(0)
   _ = content_of(message.bytes)
 }
+
+type Multipart = mixed | alternative | related | signed
+
+type Layout =
+  | plain
+  | html
+  | file
+  | text_file
+  | uuencoded
+  | forwarded(Layout)
+  | multipart(Multipart, Layout, List<Layout>)
+
+// What a sender has put in a mail. Each entry is a label that no other part has.
+data Written { text: List<Text> = [], html: List<Text> = [], files: List<Text> = [] }
+
+fn Written.part(edit self, layout: Layout, path: Str) -> Text {
+  label = "part{path}end"
+  if layout is :plain | :uuencoded { @text.push(label) }
+  if layout is :html { @html.push(label) }
+  if layout is :file | :text_file { @files.push(label) }
+
+  match layout {
+    :plain => "Content-Type: text/plain\n\n{label}"
+    :html => "Content-Type: text/html\n\n{label}"
+    :file => "Content-Type: application/pdf; name={label}\n\n%PDF"
+    :text_file => "Content-Disposition: attachment; filename={label}\n\n{label}"
+    :uuencoded => "\nHello\nbegin 644 a\n{label}\n`\nend"
+    :forwarded(inner) => "Content-Type: message/rfc822\n\n{@part(inner, "{path}-0")}"
+    :multipart(kind, first, rest) => {
+      var whole = "Content-Type: multipart/{kind.name}; boundary={label}\n\n"
+      for i, inner in [first] + rest { whole.add("--{label}\n{@part(inner, "{path}-{i}")}\n") }
+      "{whole}--{label}--"
+    }
+  }
+}
+
+test "a moderator sees all of a mail's words and files, however it's laid out" (layout: Layout) {
+  var written = Written {}
+  shown = content_of(read_text("From: a@b.example\n{written.part(layout, "")}").bytes)
+  for label in written.text { expect shown.text.contains(label) }
+  for label in written.html { expect shown.html.contains(label) }
+  for label in written.files {
+    expect shown.attachments.any(file => file.name == some(label))
+  }
+}
