@@ -117,30 +117,43 @@ fn for_listing(text: Str) -> Text {
   shown
 }
 
-// What a message says. It has both versions of the text, since they needn't agree.
+// What a message says. It has every version of the text, since they needn't agree, and mail
+// programs differ in which they show.
 pub data Content { text: Text, html: Text, attachments: List<Attachment> }
 pub Content is Json
 pub data Attachment { name: Text?, content_type: Text, size: Int }
 
-// Takes a Message's bytes, whose structure `read` has checked.
+// Takes a Message's bytes, whose structure `read` has checked. Each part is shown as text, or
+// listed as an attachment, or both. The library's `body_parts` won't do, since it picks one
+// version.
 pub fn content_of(bytes: [u8]) -> Content {
   (mail, _) = mime.parse(bytes, mime.Limits {})
-  Content {
-    text: text_of(mail, "text/plain"),
-    html: text_of(mail, "text/html"),
-    attachments: mail.attachments().map(part => Attachment {
-      name: part.headers.file_name(),
-      content_type: part.headers.content_type(),
-      size: part.decoded_body_lossy().size,
-    }),
-  }
+  var text = List<Text>(), html = List<Text>(), attachments = List<Attachment>()
+  each_part(mail, part => {
+    if part.is_multipart and not part.parts.is_empty() { return }
+
+    (name, content_type) = (part.headers.file_name(), part.headers.content_type())
+    is_shown = content_type is "text/plain" | "text/html" and not is_attached(part.headers)
+    if is_shown {
+      edit shown = if content_type == "text/html" { html } else { text }
+      shown.push(part.text_lossy())
+    }
+
+    if not is_shown or name is not none {
+      attachments.push(Attachment { name, content_type, size: part.decoded_body_lossy().size })
+    }
+  })
+
+  Content { text: text.join("\n"), html: html.join("\n"), attachments }
 }
 
-fn text_of(mail: mime.Part, content_type: Str) -> Text {
-  var texts = List<Text>()
-  for part in mail.body_parts(content_type) {
-    if part.headers.content_type() == content_type { texts.push(part.text_lossy()) }
-  }
+// Visits a part and all that's inside it, including the parts of a forwarded mail.
+fn each_part<E>(part: mime.Part, visit: fn(mime.Part) fails E) {
+  visit(part)
+  for inner in part.parts { each_part(inner, visit) }
+}
 
-  texts.join("\n")
+fn is_attached(headers: mime.Headers) -> Bool {
+  disposition = headers.get("content-disposition") else return false
+  disposition.cut(';').0.trim().equals_no_case_ascii("attachment")
 }
