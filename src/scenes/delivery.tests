@@ -1,8 +1,9 @@
 import keys
 import server/scenarios { consistently, start, wait }
+import ../message
 import ./fake_relay { FakeRelay, attempts_for }
 import ./helpers {
-  deliveries_become, log_in, new_post, publish, standing_of, subscribe, with_server,
+  deliveries_become, hand_in, log_in, new_post, publish, standing_of, subscribe, with_server,
 }
 
 with scenarios, Keys, keys.KeyChecks = helpers.fake_keys(), FakeRelay = fake_relay.new()
@@ -85,5 +86,22 @@ test "an unknown outcome goes to review, and isn't tried again or scored" {
     wait(96h, jumps: 10)
     expect attempts_for("ann").size == 1 and standing_of(mo, ann) == "active 0"
     expect mo.get("/deliveries?status=in_review").text_at("items.0.address") == "ann@example.com"
+  })
+}
+
+test "a long line doesn't change a post once the moderator has read it" {
+  with_server(() => {
+    mo = log_in()
+    _ = subscribe(mo, "ann")
+
+    // The first line isn't a boundary, until it's folded.
+    body = "--b{" ".repeat(995)}x\n\nBuy pills\n--b\n\nLunch at noon\n--b--\n"
+    _ = hand_in("From: zoe@example.org\nContent-Type: multipart/mixed; boundary=b\n\n{body}")
+    read_by_moderator = mo.get("/posts/1").text_at("content.text")
+    expect mo.post("/posts/1/approve", "").status() == 200
+    expect deliveries_become("accepted")
+
+    sent = attempts_for("ann")[0].message else panic("it was accepted")
+    expect message.content_of(sent).text == read_by_moderator
   })
 }
