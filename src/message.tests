@@ -123,6 +123,16 @@ test "a huge subject is only shortened for the list of posts" {
   expect message.subject == "é".repeat(500) and message.bytes.contains(subject)
 }
 
+type WordSize = Int where 1 <= it <= 490
+
+test "a long line is folded between its words" (sizes: List<WordSize>) {
+  line = sizes.map(size => "é".repeat(size)).join(" ")
+  message = read_text("From: a@b.example\nSubject: {line}\n\n{line}")
+  expect message.bytes.split('\n').all(each => each.trim_end().size <= 998)
+  expect mime.Headers.parse(message.bytes).get_text("subject") == some(line)
+  expect content_of(message.bytes).text.replace("\r\n", "") == line
+}
+
 test "a damaged mail is refused, or else goes out well formed" (at: u16, junk: List<u8>) {
   cut = Int(at) % multipart.size
   incoming = concat([multipart.bytes[..cut], junk, multipart.bytes[cut..]])

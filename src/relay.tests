@@ -1,6 +1,7 @@
 import fake_net
 import system { FakeEnv }
 import tasks
+import ./message as incoming
 import ./scenes/fake_relay { Behavior, FakeRelay }
 
 with fake_net,
@@ -11,14 +12,14 @@ const message: Str = "Subject: Lunch\r\n\r\n.\r\n..two dots\r\nCafé\r\n"
 
 fn address(text: Str) -> smtp.Address { smtp.Address.parse(text) else panic("it's valid") }
 
-fn send_now() -> Answer {
-  send(from_settings(), address("talk@lists.example"), address("ann@example.com"), message)
+fn send_now(bytes: [u8] = message) -> Answer {
+  send(from_settings(), address("talk@lists.example"), address("ann@example.com"), bytes)
 }
 
-fn send_to_fake() -> Answer {
+fn send_to_fake(bytes: [u8] = message) -> Answer {
   (answer, _) = tasks.race(() => {
     _ = tasks.sleep(1s)
-    send_now() catch e { panic("{e}") }
+    send_now(bytes) catch e { panic("{e}") }
   }, fake_relay.serve)
 
   answer
@@ -29,6 +30,26 @@ test "the relay gets the message as it is, for one recipient" {
   [sent] = FakeRelay.transactions() else panic("there should be one")
   expect sent.sender == "talk@lists.example" and sent.recipients == ["ann@example.com"]
   expect sent.message == message
+}
+
+// These are what SMTP treats specially, and characters of each size.
+const pieces: [Str] = ["x", " ", "\t", ".", "\n", "\r", "\0", "--b", "é", "€", "😀"]
+type Repeats = Int where 1 <= it <= 1200
+
+test "the relay gets each post exactly as it was held" (
+  runs: List<(u8, Repeats)>,
+  in_header: Bool,
+) {
+  text = runs.map(((piece, repeats)) => pieces[Int(piece) % pieces.size].repeat(repeats)).join("")
+  written = "From: zoe@example.org\n{if in_header { "Subject: " } else { "\n" }}{text}"
+  held = incoming.read(written, address("talk@lists.example"), Moment.epoch()) catch _ {
+    expect in_header
+    return
+  }
+
+  expect send_to_fake(held.bytes).outcome is :accepted
+  expect FakeRelay.transactions()[0].message
+    == some(held.bytes.utf8() else panic("it's still text"))
 }
 
 test "each way that an attempt can end is classified" {
