@@ -35,8 +35,10 @@ const identifying_headers: [Str] = ["message-id", "from", "date", "subject", "co
 // How much of a subject or a name is shown in a list of posts. The message keeps all of it.
 const max_listed_bytes = 1000
 
+const max_line_bytes = 998  // This is SMTP's limit, without the CR LF.
+
 pub fn read(incoming: [u8], list: smtp.Address, now: Moment) -> Message {
-  normalized = with_crlf(incoming)
+  normalized = as_smtp_lines(incoming)
   (mail, problems) = mime.parse(normalized, mime.Limits {})
   if problems.first() is some(problem) { fail Unreadable.malformed(problem) }
   if single_headers.any(name => mail.headers.get_all(name).size > 1) {
@@ -54,12 +56,31 @@ pub fn read(incoming: [u8], list: smtp.Address, now: Moment) -> Message {
   }
 }
 
-// SMTP ends every line this way. Doing it before the mail is parsed means that a lone CR can't
-// become a new header or a new part after the moderator has looked.
-fn with_crlf(bytes: [u8]) -> List<u8> {
-  var lines = bytes.replace("\r\n", "\n").replace("\r", "\n").replace("\n", "\r\n")
-  if not lines.ends_with("\r\n") { lines.extend("\r\n") }
-  lines
+// SMTP ends every line with CR LF, and limits its length. Seeing to both before the mail is parsed
+// means that no new header or part can appear after the moderator has looked.
+fn as_smtp_lines(bytes: [u8]) -> List<u8> {
+  with_lf = bytes.replace("\r\n", "\n").replace("\r", "\n")
+  var out = List<u8>()
+  for line in (with_lf.strip_suffix("\n") else with_lf).split('\n') { add_folded(edit out, line) }
+  out
+}
+
+// Breaks a long line before a space or a tab, so that its links stay whole. A word that's too long
+// for any line is broken between two characters, and gains a space, as a header needs.
+fn add_folded(edit out: List<u8>, line: [u8]) {
+  var rest = line, indent: Str = ""
+  while indent.size + rest.size > max_line_bytes {
+    room = max_line_bytes - indent.size
+    blank = rest[1..=room].find_last_where(byte => byte is ' ' | '\t')
+    end = if blank is some(at) { 1 + at } else { rest[..room].trim_partial_char().size }
+    out.extend(concat([indent, rest[..end], "\r\n"]))
+    rest = rest[end..]
+    indent = if blank is none { " " } else { "" }
+  }
+
+  out.extend(indent)
+  out.extend(rest)
+  out.extend("\r\n")
 }
 
 fn sender_of(headers: mime.Headers) -> mime.Mailbox? {

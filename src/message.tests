@@ -120,7 +120,8 @@ expect read_text("From: a@b.example\nSubject: =?utf-8?Q?a=00b=0Ac?=\n\n").subjec
 test "a huge subject is only shortened for the list of posts" {
   subject = "é".repeat(5000)
   message = read_text("From: a@b.example\nSubject: {subject}\n\n")
-  expect message.subject == "é".repeat(500) and message.bytes.contains(subject)
+  expect message.subject == "{"é".repeat(498)} é"  // The space is where it was folded.
+  expect message.bytes.replace("\r\n ", "").contains(subject)
 }
 
 type WordSize = Int where 1 <= it <= 490

@@ -18,7 +18,8 @@ pub data Answer { outcome: Outcome, detail: Text }
 // The wait for the relay's last reply keeps its ten minutes, since ending it means a review.
 const time_limits = mail.Options { command_timeout: 60s, stall_timeout: 60s }
 
-// The message is someone else's, so it's passed on as it is wherever SMTP allows.
+// A post's lines were made to fit SMTP as it came in, so this changes nothing. Only one that an
+// older build took in may still need folding.
 const forwarding = mail.RawOptions { line_ends: :convert, long_lines: :fold, eight_bit: :allow }
 
 pub fn send(relay: Relay, sender: smtp.Address, recipient: smtp.Address, message: [u8]) -> Answer {

@@ -94,14 +94,18 @@ test "a long line doesn't change a post once the moderator has read it" {
     mo = log_in()
     _ = subscribe(mo, "ann")
 
-    // The first line isn't a boundary, until it's folded.
+    // The first line isn't a boundary until it's folded, and then its part has a damaged header.
     body = "--b{" ".repeat(995)}x\n\nBuy pills\n--b\n\nLunch at noon\n--b--\n"
-    _ = hand_in("From: zoe@example.org\nContent-Type: multipart/mixed; boundary=b\n\n{body}")
+    smuggled = hand_in("From: zoe@example.org\nContent-Type: multipart/mixed; boundary=b\n\n{body}")
+    expect smuggled.status() == 422 and smuggled.text_at("code") == "malformed"
+
+    link = "https://example.org/agenda"
+    _ = hand_in("From: zoe@example.org\n\n{"word ".repeat(198)}{link}")
     read_by_moderator = mo.get("/posts/1").text_at("content.text")
     expect mo.post("/posts/1/approve", "").status() == 200
     expect deliveries_become("accepted")
 
     sent = attempts_for("ann")[0].message else panic("it was accepted")
-    expect message.content_of(sent).text == read_by_moderator
+    expect message.content_of(sent).text == read_by_moderator and sent.contains(link)
   })
 }

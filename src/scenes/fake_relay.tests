@@ -74,7 +74,7 @@ pub fn serve() {
 }
 
 fn converse(client: net.Conn) {
-  var lines = streams.LineReader.new(1000)
+  var lines = streams.LineReader.new(1001)  // SMTP's limit doesn't count a doubled dot.
   var current = Transaction { at: Clock.now(), sender: "" }
   var behavior = Behavior.accept
   client.add("220 relay.example\r\n")
