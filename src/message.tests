@@ -114,6 +114,15 @@ test "a mail needs exactly one sender" {
 }
 
 expect read_text("From: a@b.example\nSubject: One\nSubject: Two\n\n") fails :repeated_header
+
+expect read_text(
+  multipart.replace("text/html", "image/png\nContent-Type: text/html")
+) fails :repeated_header
+
+expect read_text(
+  multipart.replace("boundary=outer", "boundary=outer; boundary=x")
+) fails :repeated_header
+
 expect read_text(multipart.trim_suffix("--outer--")) fails :malformed(:missing_final_boundary)
 expect read_text("From: a@b.example\nSubject: =?utf-8?Q?a=00b=0Ac?=\n\n").subject == "a b c"
 
