@@ -200,3 +200,26 @@ test "a moderator sees all of a mail's words and files, however it's laid out" (
     expect shown.attachments.any(file => file.name == some(label))
   }
 }
+
+// Each of these says twice how to read a part.
+const ambiguous_parts: [Str] = [
+  "Content-Type: image/png\ncontent-type: text/html\n\nHi",
+  "Content-Transfer-Encoding: 7bit\nContent-Transfer-Encoding: base64\n\nSGk=",
+  "Content-Disposition: attachment\nContent-Disposition: inline\n\nHi",
+  "Content-Type: multipart/mixed; boundary=x;\n BOUNDARY = y\n\n--x\n\nHi\n--x--",
+  "Content-Type: multipart/mixed; boundary=y; boundary*=''x\n\n--x\n\nHi\n--x--",
+  "Content-Type: multipart/mixed; boundary=y; boundary*0=x\n\n--x\n\nHi\n--x--",
+]
+
+test "a mail is refused if any of its parts can be read in two ways" (layout: Layout, at: u8) {
+  var written = Written {}
+  whole = written.part(:multipart(:mixed, layout, [:plain]), "")
+  plain_parts = written.text
+    .map(label => "Content-Type: text/plain\n\n{label}")
+    .filter(part => whole.contains(part))
+  ambiguous = whole.replace(
+    plain_parts[Int(at) % plain_parts.size],
+    ambiguous_parts[each(0..ambiguous_parts.size)],
+  )
+  expect read_text("From: a@b.example\n{ambiguous}") fails :repeated_header
+}
