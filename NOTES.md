@@ -19,7 +19,7 @@
 - A post goes to those who are active when it's approved, and still are when their turn comes. Someone who joins or is reinstated later isn't sent what they missed.
 - Anyone may post, subscriber or not. The From header is shown as the sender wrote it, and isn't verified.
 - A mail that's handed in again, with the same Message-ID, From, Date, Subject, Content-Type and body, is the same post. The reply is then 200 and not 201.
-- A mail gets 422 if its MIME structure is damaged, it repeats its Subject, Content-Type or Content-Transfer-Encoding, or it isn't from exactly one address.
+- A mail gets 422 if its MIME structure is damaged, it repeats its Subject, Content-Type or Content-Transfer-Encoding, or it isn't from exactly one address. So does one with a part that has two boundaries, or two different values for either of those Content headers or for Content-Disposition.
 - A post goes out as it came in, but without Bcc, requests for receipts, return paths and other lists' headers. It gains List-Id, List-Post and Precedence, and a Message-ID and a Date if it had none.
 - A line of over 998 bytes is folded as the post comes in, so the moderator reads what's sent. It's broken before a space where it has one, and otherwise gains a space.
 - A post's `text` and `html` have every version of its text, and that of any mail that it forwards. Each other part is listed in `attachments`.

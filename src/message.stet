@@ -21,6 +21,10 @@ pub data Message {
 pub type Unreadable = malformed(mime.RecoverableError) | repeated_header | no_single_sender
 
 const single_headers: [Str] = ["subject", "content-type", "content-transfer-encoding"]
+const part_headers: [Str] = ["content-type", "content-transfer-encoding", "content-disposition"]
+
+// The ways that a boundary parameter can begin (RFC 2231).
+const boundary_names: [Str] = ["boundary", "boundary*", "boundary*0", "boundary*0*"]
 
 // These are about the mail's journey to us, name hidden recipients, or would have every subscriber
 // send a receipt. The other headers stay as they are, so that the author's DKIM signature holds.
@@ -44,6 +48,8 @@ pub fn read(incoming: [u8], list: smtp.Address, now: Moment) -> Message {
   if single_headers.any(name => mail.headers.get_all(name).size > 1) {
     fail Unreadable.repeated_header
   }
+
+  each_part(mail, part => if is_ambiguous(part.headers) { fail Unreadable.repeated_header })
 
   sender = sender_of(mail.headers) else fail Unreadable.no_single_sender
   fingerprint = fingerprint_of(mail)
@@ -81,6 +87,19 @@ fn add_folded(edit out: List<u8>, line: [u8]) {
   out.extend(indent)
   out.extend(rest)
   out.extend("\r\n")
+}
+
+// Returns whether a header says in two different ways how to read its part.
+fn is_ambiguous(headers: mime.Headers) -> Bool {
+  for name in part_headers {
+    values = headers.get_all(name)
+    if values.any(value => value != values[0]) { return true }
+  }
+
+  // The library's `params` only gives each name once.
+  content_type = headers.get("content-type") else return false
+  names = content_type.split(';').map(param => param.cut('=').0.trim())
+  names.count(name => boundary_names.any(each => name.equals_no_case_ascii(each))) > 1
 }
 
 fn sender_of(headers: mime.Headers) -> mime.Mailbox? {

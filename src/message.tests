@@ -207,8 +207,8 @@ const ambiguous_parts: [Str] = [
   "Content-Transfer-Encoding: 7bit\nContent-Transfer-Encoding: base64\n\nSGk=",
   "Content-Disposition: attachment\nContent-Disposition: inline\n\nHi",
   "Content-Type: multipart/mixed; boundary=x;\n BOUNDARY = y\n\n--x\n\nHi\n--x--",
-  "Content-Type: multipart/mixed; boundary=y; boundary*=''x\n\n--x\n\nHi\n--x--",
-  "Content-Type: multipart/mixed; boundary=y; boundary*0=x\n\n--x\n\nHi\n--x--",
+  "Content-Type: multipart/mixed; boundary=x; boundary*=''y\n\n--x\n\nHi\n--x--",
+  "Content-Type: multipart/mixed; boundary=x; boundary*0=y\n\n--x\n\nHi\n--x--",
 ]
 
 test "a mail is refused if any of its parts can be read in two ways" (layout: Layout, at: u8) {
@@ -222,4 +222,9 @@ test "a mail is refused if any of its parts can be read in two ways" (layout: La
     ambiguous_parts[each(0..ambiguous_parts.size)],
   )
   expect read_text("From: a@b.example\n{ambiguous}") fails :repeated_header
+}
+
+test "a part may say the same thing twice" {
+  twice = multipart.replace("text/html", "text/html\nContent-Type: text/html")
+  expect content_of(read_text(twice).bytes).html == "<p>Buy pills</p>"
 }
