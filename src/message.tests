@@ -113,6 +113,17 @@ test "a mail needs exactly one sender" {
   expect read_text("{header}\n\nHello") fails :no_single_sender
 }
 
+test "a sender's address may be unusual" {
+  address = each(
+    `"zoe smith"@example.org`,
+    "zoe%lab@example.org",
+    "lab!zoe@example.org",
+    "reply+{"0123456789".repeat(7)}@example.org",
+    "zoë@example.org",
+  )
+  expect read_text("From: Zoe <{address}>\n\nHello").sender_address == address
+}
+
 expect read_text("From: a@b.example\nSubject: One\nSubject: Two\n\n") fails :repeated_header
 
 expect read_text(
