@@ -11,3 +11,6 @@ limits src/main.stet
   only src/courier may use src/relay.send
   nobody may use mail.send, mail.send_with, mail.Session.send, mail.Session.send_with
   nobody may use mail.try_send, mail.try_send_smtp, mail.try_send_smtp_if
+
+  // A sender's address may be one that isn't safe to send to.
+  only src/message may use smtp.Address.any_local_part

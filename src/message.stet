@@ -106,7 +106,10 @@ fn sender_of(headers: mime.Headers) -> mime.Mailbox? {
   [value] = headers.get_all("from") else return none
   mailboxes = mime.parse_mailboxes_strict(value) catch _ { return none }
   [sender] = mailboxes else return none
-  _ = try smtp.Address.parse_international(sender.address)
+
+  // It's only shown, and never sent to, so it needn't be as plain as a subscriber's address.
+  _ = try (smtp.Address.any_local_part(sender.address)
+    else smtp.Address.parse_international(sender.address))
   sender
 }
 

@@ -107,6 +107,8 @@ test "a mail needs exactly one sender" {
     "From: root",
     "From: Zoe <zoe@example.org",
     "From: a@b.example, c@d.example",
+    "From: a@b.example c@d.example",
+    "From: \"a\0b\"@c.example",
     "From: a@b.example\nFrom: c@d.example",
     "From: a@b.example\nSubject: Hello\rFrom: c@d.example",
   )
