@@ -88,6 +88,20 @@ test "the list swaps its own headers for those of the journey, and leaves the re
   ]
 }
 
+test "no mail program's request for a receipt goes out, nor another list's name" {
+  name = each(
+    "X-Confirm-Reading-To",
+    "Read-Receipt-To",
+    "X-PMRQC",
+    "Disposition-Notification-Options",
+    "Mailing-List",
+    "X-Mailing-List",
+    "X-BeenThere",
+  )
+  expect not read_text("From: a@b.example\n{name}: c@d.example\n\nHello").bytes
+    .contains("c@d.example")
+}
+
 test "a mail with no id is given one" {
   message = read_text("From: zoe@example.org")
   expect message.bytes.contains("\r\nMessage-ID: <{message.fingerprint}@talk.lists.example>\r\n")
