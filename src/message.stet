@@ -26,11 +26,14 @@ const part_headers: [Str] = ["content-type", "content-transfer-encoding", "conte
 // The ways that a boundary parameter can begin (RFC 2231).
 const boundary_names: [Str] = ["boundary", "boundary*", "boundary*0", "boundary*0*"]
 
-// These are about the mail's journey to us, name hidden recipients, or would have every subscriber
-// send a receipt. The other headers stay as they are, so that the author's DKIM signature holds.
+// These are about the mail's journey to us, name hidden recipients or another list, or would have
+// every subscriber send a receipt. The other headers stay as they are, so that the author's DKIM
+// signature holds.
 const dropped_headers: [Str] = [
   "bcc", "resent-bcc", "return-path", "delivered-to", "x-original-to", "errors-to",
-  "return-receipt-to", "disposition-notification-to", "precedence",
+  "return-receipt-to", "disposition-notification-to", "disposition-notification-options",
+  "read-receipt-to", "x-confirm-reading-to", "x-pmrqc",
+  "precedence", "mailing-list", "x-mailing-list", "x-beenthere",
 ]
 
 // Other headers are left out of the fingerprint, since each server on the way adds its own.
