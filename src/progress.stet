@@ -85,6 +85,26 @@ pub fn Progress.after(self, event: Event, now: Moment) -> Progress? {
       })
   }
 
+  // Only a moderator's resend gives a delivery its tries back.
+  claim if result is some(next) and event is not :review(:resend) { next.deferrals >= @deferrals }
+
+  // A delivery is only skipped if the courier says so, and one that's postponed still waits its
+  // turn.
+  claim if result is some(next) { (next.status is :skipped) == (event is :skip) }
+  claim if @status is :waiting and event is :postpone {
+    result is some(next) and next.status is :waiting
+  }
+
+  // Only the relay's own answer makes a delivery accepted or bounced.
+  claim if result is some(next) and next.status is :accepted | :bounced { event is :end(_) }
+
+  // A review ends as the moderator decided.
+  claim if event is :review(decision) and result is some(next) {
+    (next.status is :confirmed) == (decision is :confirm)
+      and (next.status is :dropped) == (decision is :drop)
+      and (next.status is :waiting) == (decision is :resend)
+  }
+
   // The courier never loses sight of a delivery that it hasn't finished with.
   claim if result is some(next) and next.status is :waiting | :sending {
     next.due_at is not none or (@status is :waiting and @due_at is none)
