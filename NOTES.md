@@ -1,9 +1,11 @@
 # Notes
 
 ## Open questions
-- **Which permanent refusals are the subscriber's?** A 5xx counts as a bounce once the relay has been told the recipient, even if it's about the message, as with a spam filter. One that comes earlier, about our login or our sender, is treated as a deferral. Otherwise a wrong setting would suspend the whole list.
+- **Which permanent refusals are the subscriber's?** A 5xx counts as a bounce once the relay has been told the recipient, even if it's about the message, as with a spam filter. One that comes earlier, about our login or our sender, is treated as a deferral. But that doesn't keep the whole list from being suspended. Three posts over the relay's size limit (`552 5.3.4`) do it, and so do three while the relay refuses us at each recipient (`554 5.7.1 Relay access denied`). Those copies can't be resent, and each subscriber has to be reinstated singly. The alternative is to score only the codes for a bad mailbox, and treat the rest as deferrals.
 - **Does a score ever fall?** The spec doesn't say so. An accepted delivery leaves it alone, and only a moderator clears it, by reinstating the subscriber.
 - **May a moderator resend a delivery whose outcome is unknown?** The spec only forbids doing it automatically, so they may. If the first copy did arrive after all, the subscriber then has two, with the same Message-ID.
+- **Should a moderator be shown a mail's every byte?** `GET /posts/:id` lists attachments without opening them, even text that some mail programs show in place of the body, such as `text/enriched`. It leaves out what's before a multipart's first part or after its last, as mail programs do. `GET /posts/:id/message` has all of it.
+- **Is a repeated mail with no Message-ID and no Date a new post?** It's taken for the same one, so a weekly reminder from a script that sets neither is only held once. The alternative is to hold a second post whenever the mail server repeats such a mail.
 - **Are bounces that come back later by mail scored?** No. The spec speaks only of the relay's answers.
 
 ## Rules that must always hold
@@ -25,7 +27,7 @@
 - A post's `text` and `html` have every version of its text, and that of any mail that it forwards. Each other part is listed in `attachments`.
 - A post's `subject` and `sender_name` show their first 1,000 bytes, with control characters as spaces.
 - A subscriber's address is ASCII, and two that differ only in case are the same. Adding one that's known gets 409, even if they have left, so reinstate them instead.
-- A subscriber is sent one copy at a time, and posts may reach them out of order. An attempt that has begun isn't stopped by unsubscribing.
+- A subscriber is sent one copy at a time, and posts may reach them out of order. Posts that are approved together reach them about two seconds apart. An attempt that has begun isn't stopped by unsubscribing.
 - If the threshold is lowered, someone who is at or over it is suspended when their next delivery is due. Raising it reinstates nobody.
 - A relay that's down uses up a try, as any deferral does. A moderator may resend a delivery that was given up, and any resend has a fresh set of tries.
 - An operator can't delete a delivery or adjust a score by hand in SQL, since the database refuses it. For the same reason, a build from before the migration `add_reviewed_attempt` still delivers posts, but its reviews and reinstatements get 500.

@@ -68,14 +68,14 @@ In production, have your mail server pipe the list's mail to `/inbound` in the s
 
 **Proved:**
 - Every attempt carries exactly one recipient.
-- The copy that the courier prepares is addressed to that delivery's subscriber, and holds that delivery's post. The relay is handed that recipient and that message, at most once for each attempt.
+- The copy that the courier prepares is addressed to that delivery's subscriber, and holds that delivery's post. The mail library is handed that recipient and that message, at most once for each attempt.
 - An attempt only starts for a subscriber who was read as active and below the threshold, and a delivery is only skipped if its subscriber isn't.
 - The score that's saved with an answer is one higher after a permanent rejection, and otherwise unchanged. The one that's saved as an attempt begins is unchanged.
 - Both times, an active subscriber is saved as suspended exactly when that score has reached the threshold, and anyone else keeps their status.
-- The status that the courier or a review saves for a delivery follows these rules. An accepted or confirmed one is final. An unknown outcome, or an attempt that was cut short, goes to review. Only a moderator's decision takes it out, and that's saved in their name. Only a deferral or a moderator's resend leads to another attempt. The gaps grow, and the tries run out.
+- The status that the courier or a review saves for a delivery follows these rules. An accepted or confirmed one is final. An unknown outcome, or an attempt that was cut short, goes to review. Only a moderator's decision takes it out, and it's saved as they decided, in their name. Only a deferral or a moderator's resend leads to another attempt. The gaps grow, and the tries run out.
 - Only the functions that src/main.stet lists write to the list's tables, and only the courier sends mail.
 
-**Where the proofs stop.** They see which row is asked for and which values are saved, but not what the SQL does. They trust the job library to carry a prepared copy to the sender, and its answer back, and the mail library to read the relay's replies. The writes that approve a post, add its deliveries, note the relay's words, or add, unsubscribe or reinstate someone have no proof. All of that is tested.
+**Where the proofs stop.** They see which row is asked for and which values are saved, but not what the SQL does. They trust the job library to carry a prepared copy to the sender, and its answer back, and the mail library to send it unchanged and read the relay's replies. The writes that approve a post, add its deliveries, note the relay's words, or add, unsubscribe or reinstate someone have no proof. All of that is tested.
 
 **Checked on every attempt:** the post is read again, and nothing is sent unless it's approved.
 
@@ -88,7 +88,8 @@ In production, have your mail server pipe the list's mail to `/inbound` in the s
 
 The database doesn't know the threshold or what the relay said, and can't tell whether the moderator who is named really asked.
 
-**Only tested:** parsing mail, reading the settings, who may call each route, and that the rules hold through races, crashes and outages.
+**Only tested:** parsing mail, what a moderator is shown of it, reading the settings, who may call each route, and that the rules hold through races, crashes and outages.
 - Two simulations try each of their single faults: a post that's accepted for one subscriber and rejected for another, and a moderator's resend that's deferred and then retried. Faults in combination, and orders of tasks, are only sampled. The "Partly tested" rows of `stet test --thorough` are those samples.
 - Generated histories of posts, retries, reviews and reinstatements are compared with a plain model.
+- Generated mails check that a moderator is shown each part, and that the relay gets the bytes that were held.
 - test/run.py runs two built servers with 500 subscribers, and with the largest posts.
