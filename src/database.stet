@@ -113,7 +113,7 @@ pub Migrations is db.Schema {
         """,
     ),
 
-    // Any status that isn't on the left is final.
+    // This is replaced by `delivery_follows_its_steps_v2`.
     db_rules.on_update(
       "delivery_follows_its_steps",
       "delivery",
@@ -142,6 +142,7 @@ pub Migrations is db.Schema {
         """,
     ),
 
+    // This is replaced by `review_needs_a_moderator_v2`.
     db_rules.on_update(
       "review_needs_a_moderator",
       "delivery",
@@ -211,5 +212,36 @@ pub Migrations is db.Schema {
       "new.forgiven_bounces = old.forgiven_bounces or new.reinstatements > old.reinstatements",
     ),
     db_rules.on_insert("subscriber_starts_clean", "subscriber", "new.bounce_score = 0"),
+
+    // These two add the status `refused`. Each comes before the drop of the rule that it replaces,
+    // so that no write goes unchecked in between.
+    db_rules.on_update(
+      "review_needs_a_moderator_v2",
+      "delivery",
+      """
+        case when old.status in ('in_review', 'given_up', 'refused') and new.status <> old.status
+          then new.reviewed_by is not null and new.reviewed_attempt = old.attempts
+          else (new.reviewed_by, new.reviewed_attempt)
+            is not distinct from (old.reviewed_by, old.reviewed_attempt) end
+        """,
+    ),
+    db_rules.drop("review_needs_a_moderator"),
+
+    // Any status that isn't on the left is final.
+    db_rules.on_update(
+      "delivery_follows_its_steps_v2",
+      "delivery",
+      """
+        new.status = old.status or case old.status
+          when 'waiting' then new.status in ('sending', 'skipped')
+          when 'sending' then new.status in
+            ('accepted', 'bounced', 'refused', 'in_review', 'waiting', 'given_up')
+          when 'in_review' then new.status in ('confirmed', 'dropped', 'waiting')
+          when 'given_up' then new.status = 'waiting'
+          when 'refused' then new.status = 'waiting'
+          else false end
+        """,
+    ),
+    db_rules.drop("delivery_follows_its_steps"),
   ]
 }

@@ -40,7 +40,7 @@ fn each_breaks(rule: Str, statements: [sql.Statement]) {
 
 // Changes a delivery's status, with everything that has to go with that change.
 fn move(id: Int, from: Status, to: Status) -> Text {
-  is_review = from is :in_review | :given_up
+  is_review = from is :in_review | :given_up | :refused
   is_deferral = from is :sending and to is :waiting | :given_up
   points = if to is :bounced { 1 } else { 0 }
   broken_rule([
@@ -69,7 +69,7 @@ fn add_delivery(id: Int, status: Status) {
   path: List<Status> = match status {
     :waiting => []
     :sending | :skipped => [status]
-    :accepted | :bounced | :in_review | :given_up => [:sending, status]
+    :accepted | :bounced | :refused | :in_review | :given_up => [:sending, status]
     :confirmed | :dropped => [:sending, :in_review, status]
   }
 
@@ -88,6 +88,7 @@ fn next_statuses(status: Status) -> List<Status> {
     :end(:accepted),
     :end(:deferred),
     :end(:rejected),
+    :end(:refused),
     :end(:unknown),
     :review(:confirm),
     :review(:drop),
@@ -114,7 +115,7 @@ test "a delivery only leaves review with a moderator's decision about its last a
   with_database(connection => with db.Pool = db.new_pool(), db.Db = connection {
     add_delivery(1, :in_review)
     add_delivery(2, :given_up)
-    each_breaks("review_needs_a_moderator", [
+    each_breaks("review_needs_a_moderator_v2", [
       "update delivery set status = 'waiting' where id = 1",
       "update delivery set status = 'confirmed' where id = 1",
       "update delivery set status = 'dropped', reviewed_by = 'mo' where id = 1",
@@ -127,8 +128,25 @@ test "a delivery only leaves review with a moderator's decision about its last a
     expect move(1, :in_review, :waiting) == "" and move(1, :waiting, :sending) == ""
     expect move(1, :sending, :in_review) == ""
     expect broken_rule(["update delivery set status = 'waiting' where id = 1"])
-      == "review_needs_a_moderator"
+      == "review_needs_a_moderator_v2"
     expect move(1, :in_review, :waiting) == ""
+  })
+}
+
+test "a refused delivery is only queued again by a moderator's decision about its last attempt" {
+  with_database(connection => with db.Pool = db.new_pool(), db.Db = connection {
+    add_delivery(1, :refused)
+    each_breaks("review_needs_a_moderator_v2", [
+      "update delivery set status = 'waiting'",
+      "update delivery set status = 'waiting', reviewed_by = 'mo'",
+      "update delivery set status = 'waiting', reviewed_attempt = 1",
+      "update delivery set status = 'waiting', reviewed_by = 'mo', reviewed_attempt = 0",
+    ])
+
+    // One resend doesn't cover the next refusal.
+    expect move(1, :refused, :waiting) == "" and move(1, :waiting, :sending) == ""
+    expect move(1, :sending, :refused) == ""
+    expect broken_rule(["update delivery set status = 'waiting'"]) == "review_needs_a_moderator_v2"
   })
 }
 
@@ -167,9 +185,11 @@ test "a score rises by one with each bounced delivery, and in no other way" {
     add_point: sql.Statement = "update subscriber set bounce_score = bounce_score + 1"
     bounce: sql.Statement = "update delivery set status = 'bounced'"
     defer: sql.Statement = "update delivery set status = 'waiting', deferrals = 1"
+    refuse: sql.Statement = "update delivery set status = 'refused'"
 
     each_breaks("score_counts_the_bounces", [add_point, bounce])
     expect broken_rule([defer, add_point]) == "score_counts_the_bounces"
+    expect broken_rule([refuse, add_point]) == "score_counts_the_bounces"
     expect broken_rule(["update delivery set is_bounce = true", add_point])
       == "score_counts_the_bounces"
     expect broken_rule([add_point, add_point, bounce]) == "score_counts_the_bounces"

@@ -8,7 +8,8 @@ pub type Status =
   | waiting
   | sending
   | accepted
-  | bounced
+  | bounced    // The relay refused its subscriber's mailbox for good.
+  | refused    // The relay refused it for good, for any other reason.
   | in_review  // Nobody knows whether its last attempt arrived.
   | confirmed  // A moderator found that it did.
   | dropped    // A moderator chose not to send it again.
@@ -30,7 +31,8 @@ pub type Event =
   | end(Outcome)
   | review(Decision)
 
-// What a moderator may do with a delivery in review. One that was given up can be resent too.
+// What a moderator may do with a delivery in review. One that was refused or given up can be
+// resent too.
 pub type Decision = confirm | drop | resend
 pub Decision is Json
 
@@ -52,6 +54,9 @@ pub fn Progress.after(self, event: Event, now: Moment) -> Progress? {
   // Only a moderator takes a delivery out of review, and they always can.
   claim if @status is :in_review { (result is not none) == (event is :review(_)) }
 
+  // A refused delivery stays so until a moderator resends it, which they always can.
+  claim if @status is :refused { (result is not none) == (event is :review(:resend)) }
+
   // An attempt starts only from `waiting`, and is counted.
   claim if result is some(next) and next.status is :sending {
     @status is :waiting and event is :start and next.attempts == @attempts + 1
@@ -60,7 +65,7 @@ pub fn Progress.after(self, event: Event, now: Moment) -> Progress? {
   // Once an attempt has started, only its deferral or a moderator's resend leads to another.
   claim if result is some(next) and next.status is :waiting and @status is not :waiting {
     (@status is :sending and event is :end(:deferred))
-      or (@status is :in_review | :given_up and event is :review(:resend))
+      or (@status is :in_review | :given_up | :refused and event is :review(:resend))
   }
 
   // Every attempt can be started and ended, and an unknown outcome goes to review.
@@ -72,6 +77,7 @@ pub fn Progress.after(self, event: Event, now: Moment) -> Progress? {
     result is some(next)
       and (next.status is :accepted) == (outcome is :accepted)
       and (next.status is :bounced) == (outcome is :rejected)
+      and (next.status is :refused) == (outcome is :refused)
       and (next.status is :in_review) == (outcome is :unknown)
   }
 
@@ -87,6 +93,7 @@ pub fn Progress.after(self, event: Event, now: Moment) -> Progress? {
 
   // Only a moderator's resend gives a delivery its tries back.
   claim if result is some(next) and event is not :review(:resend) { next.deferrals >= @deferrals }
+  claim if result is some(next) and event is :review(:resend) { next.deferrals == 0 }
 
   // A delivery is only skipped if the courier says so, and one that's postponed still waits its
   // turn.
@@ -95,8 +102,10 @@ pub fn Progress.after(self, event: Event, now: Moment) -> Progress? {
     result is some(next) and next.status is :waiting
   }
 
-  // Only the relay's own answer makes a delivery accepted or bounced.
-  claim if result is some(next) and next.status is :accepted | :bounced { event is :end(_) }
+  // Only the relay's own answer makes a delivery accepted, bounced or refused.
+  claim if result is some(next) and next.status is :accepted | :bounced | :refused {
+    event is :end(_)
+  }
 
   // A review ends as the moderator decided.
   claim if event is :review(decision) and result is some(next) {
@@ -117,11 +126,12 @@ pub fn Progress.after(self, event: Event, now: Moment) -> Progress? {
     (:waiting, :skip) => @ended_as(:skipped)
     (:sending, :end(:accepted)) => @ended_as(:accepted)
     (:sending, :end(:rejected)) => @ended_as(:bounced)
+    (:sending, :end(:refused)) => @ended_as(:refused)
     (:sending, :end(:unknown)) => @ended_as(:in_review)
     (:sending, :end(:deferred)) => @deferred(now)
     (:in_review, :review(:confirm)) => @ended_as(:confirmed)
     (:in_review, :review(:drop)) => @ended_as(:dropped)
-    (:in_review | :given_up, :review(:resend)) => {
+    (:in_review | :given_up | :refused, :review(:resend)) => {
       Progress { ..self, status: :waiting, deferrals: 0, due_at: now }
     }
     else => none

@@ -17,6 +17,13 @@ test "a copy that's always deferred gets eleven tries, with gaps that double" {
     == Progress { status: :given_up, attempts: 11, deferrals: 11, due_at: none }
 }
 
+test "a refused copy has no next try, and a resend gives it all of its tries back" {
+  refused = fresh.tried(:deferred).tried(:refused)
+  expect refused == Progress { status: :refused, attempts: 2, deferrals: 1, due_at: none }
+  expect refused.after(:review(:resend), now) == some(Progress { ..fresh, attempts: 2 })
+  expect refused.after(each(:start, :review(:confirm), :review(:drop)), now) is none
+}
+
 test "only a resend repeats an attempt that may have arrived" (events: List<Event>) {
   var progress = fresh, may_have_arrived = false
   for event in events {

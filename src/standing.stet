@@ -28,7 +28,7 @@ pub fn Standing.held_to(self, threshold: Threshold) -> Standing {
 
 // Returns their standing once an attempt to send them a copy has ended.
 pub fn Standing.after(self, outcome: Outcome, threshold: Threshold) -> Standing {
-  // A permanent rejection adds one, and nothing else changes the score.
+  // A rejection of their mailbox adds one, and nothing else changes the score.
   claim result.bounce_score == @bounce_score + (if outcome is :rejected { 1 } else { 0 })
 
   // An active subscriber is suspended exactly when their score has reached the threshold.
@@ -39,12 +39,12 @@ pub fn Standing.after(self, outcome: Outcome, threshold: Threshold) -> Standing 
   // Someone who has been suspended, or has left, isn't put back on the list by a late answer.
   claim if @status is not :active { result.status == @status }
 
-  // A full mailbox or a broken relay never costs anyone their place.
+  // A deferral, a refused post or a broken relay never costs anyone their place.
   claim if outcome is not :rejected and @bounce_score < threshold { result == self }
 
   scored = match outcome {
     :rejected => Standing { ..self, bounce_score: @bounce_score + 1 }
-    :accepted | :deferred | :unknown => self
+    :accepted | :deferred | :refused | :unknown => self
   }
 
   scored.held_to(threshold)
