@@ -1,0 +1,33 @@
+// Decides whether a permanent refusal is about the subscriber's mailbox, by its codes alone.
+
+// `code` is the reply's three digits, and `text` is the rest, with its lines joined by \n.
+pub data Refusal { code: Int, text: Str, answers_recipient: Bool }
+
+const mailbox_codes: [Str] = [
+  "5.1.1",   // There's no such mailbox.
+  "5.1.2",   // There's no such domain.
+  "5.1.3",   // The address is malformed.
+  "5.1.6",   // The mailbox has moved.
+  "5.1.10",  // The domain takes no mail.
+  "5.2.1",   // The mailbox is disabled.
+  "5.2.2",   // The mailbox is full.
+  "5.4.4",   // There's no route to it.
+]
+
+pub fn Refusal.is_about_mailbox(self) -> Bool {
+  match status_code(@text) {
+    some(status) => mailbox_codes.has(status)
+    none => @answers_recipient and @code is 550 | 551 | 553
+  }
+}
+
+// Returns the first word of the first line, if it's three numbers joined by dots.
+fn status_code(text: Str) -> Str? {
+  word = try text.cut('\n').0.words().first()
+  numbers = word.split('.').list()
+  if numbers.size == 3 and numbers.all(is_number) { word } else { none }
+}
+
+fn is_number(text: Str) -> Bool {
+  not text.is_empty() and text.bytes.all(byte => byte.is_digit())
+}
