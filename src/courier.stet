@@ -141,7 +141,7 @@ fn send(through: mail.Relay, envelope: Envelope) -> Answer {
 }
 
 fn save(edit tx: Tx, found: Delivery?, answer: Answer) {
-  // The score that's saved is one higher after a permanent rejection, and otherwise the same.
+  // The score that's saved is one higher if their mailbox was rejected, and otherwise the same.
   claim before save_standing(_, was, saved) {
     saved.bounce_score
       == was.standing.bounce_score + (if answer.outcome is :rejected { 1 } else { 0 })

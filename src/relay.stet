@@ -1,8 +1,9 @@
 // Hands one copy to the mail relay, and classifies its answer.
 import settings
 import smtp
-import server/mail { Receipt, RecipientStatus, Relay, Stage }
+import server/mail { Receipt, RecipientResult, Relay }
 import ./outcome { Outcome }
+import ./refusal { Refusal }
 
 // The relay has to offer TLS, unless it's on this machine and needs no login.
 pub fn from_settings() -> Relay {
@@ -32,8 +33,7 @@ pub fn send(relay: Relay, sender: smtp.Address, recipient: smtp.Address, message
   // The outcome is what the relay's receipt says of that recipient.
   claim if succeeds {
     every mail.Session.send_raw(_, _, _, _, _) returned sent {
-      receipt_of(sent).recipients is [only]
-        and result.outcome == classify(only.status, receipt_of(sent).stage)
+      receipt_of(sent).recipients is [only] and result.outcome == classify(only, receipt_of(sent))
     }
   }
 
@@ -51,8 +51,8 @@ pub fn send(relay: Relay, sender: smtp.Address, recipient: smtp.Address, message
 
   session.close()
   receipt = receipt_of(sent)
-  [result] = receipt.recipients else panic("a receipt has one result for each recipient")
-  Answer { outcome: classify(result.status, receipt.stage), detail: detail_of(receipt) }
+  [only] = receipt.recipients else panic("a receipt has one result for each recipient")
+  Answer { outcome: classify(only, receipt), detail: detail_of(only, receipt) }
 }
 
 fn receipt_of(sent: mail.SendResult) -> Receipt {
@@ -61,28 +61,44 @@ fn receipt_of(sent: mail.SendResult) -> Receipt {
   }
 }
 
-fn classify(status: RecipientStatus, stage: Stage) -> Outcome {
+fn classify(only: RecipientResult, receipt: Receipt) -> Outcome {
   // A copy is only tried again if the relay certainly didn't take it.
-  claim (result is :deferred | :rejected) == (status is :retry | :rejected)
-  claim (result is :accepted) == (status is :accepted)
+  claim (result is :deferred | :rejected | :refused) == (only.status is :retry | :rejected)
+  claim (result is :accepted) == (only.status is :accepted)
 
-  // A refusal is only held against a subscriber if it's permanent, and the relay knew whom the copy
-  // was for. An earlier one is about us, and would be the same for the whole list.
-  claim (result is :rejected)
-    == (status is :rejected and stage is :recipients | :data | :body | :end_of_data)
+  // A refusal only ends a delivery if it's permanent, and the relay knew whom the copy was for. An
+  // earlier one is about us, and would be the same for the whole list.
+  claim (result is :rejected | :refused)
+    == (only.status is :rejected and receipt.stage is :recipients | :data | :body | :end_of_data)
 
-  match (status, stage) {
+  // Of those, just the ones about the subscriber's mailbox are held against them.
+  claim if result is :rejected | :refused {
+    (result is :rejected) == refusal_in(only, receipt).is_about_mailbox()
+  }
+
+  match (only.status, receipt.stage) {
     (:accepted, _) => :accepted
     (:outcome_unknown, _) => :unknown
-    (:rejected, :recipients | :data | :body | :end_of_data) => :rejected
+    (:rejected, :recipients | :data | :body | :end_of_data) => {
+      if refusal_in(only, receipt).is_about_mailbox() { :rejected } else { :refused }
+    }
     (:rejected | :retry, _) => :deferred
   }
 }
 
-fn detail_of(receipt: Receipt) -> Text {
-  if receipt.connect_error is some(why) { return "no connection: {why}" }
-  if receipt.code == 0 { return "no reply at the stage {receipt.stage}" }
-
-  // Postgres can't store a NUL, and an answer that can't be saved would end up in review.
-  "{receipt.code} {receipt.message.replace("\0", " ")}"
+fn refusal_in(only: RecipientResult, receipt: Receipt) -> Refusal {
+  // A relay that pipelines is sent DATA along with the recipient. If it refuses the recipient and
+  // never answers DATA, the receipt ends at that stage, and only the recipient's result has a code.
+  answers_recipient = receipt.stage is :recipients or (receipt.stage is :data and receipt.code == 0)
+  Refusal { code: only.code, text: only.message, answers_recipient }
 }
+
+fn detail_of(only: RecipientResult, receipt: Receipt) -> Text {
+  if receipt.connect_error is some(why) { return "no connection: {why}" }
+  if receipt.code != 0 { return reply_text(receipt.code, receipt.message) }
+  if only.status is :rejected and only.code != 0 { return reply_text(only.code, only.message) }
+  "no reply at the stage {receipt.stage}"
+}
+
+// Postgres can't store a NUL, and an answer that can't be saved would end up in review.
+fn reply_text(code: Int, message: Str) -> Text { "{code} {message.replace("\0", " ")}" }

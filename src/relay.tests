@@ -60,7 +60,7 @@ test "each way that an attempt can end is classified" {
     (:refuse_recipient("550 5.1.1 no such user"), :rejected),
     (:hang_up_before_message, :deferred),
     (:answer_message("451 4.3.0 try later"), :deferred),
-    (:answer_message("554 5.7.1 no thanks"), :rejected),
+    (:answer_message("554 5.7.1 no thanks"), :refused),
     (:answer_message("gibberish"), :unknown),
     (:answer_message("299 taken"), :accepted),  // In SMTP, the first digit decides.
     (:hang_up_after_message, :unknown),
@@ -72,11 +72,64 @@ test "each way that an attempt can end is classified" {
   expect send_to_fake().outcome == outcome
 }
 
+// Each reply's outcome if it answers the recipient, and if it comes later.
+const refusals: List<(Text, Outcome, Outcome)> = [
+  ("550 5.1.1 User unknown", :rejected, :rejected),
+  ("556 5.1.10 Null MX", :rejected, :rejected),
+  ("552 5.2.2 Over quota", :rejected, :rejected),
+  ("550-5.1.1 No such account\r\n550 5.1.1 Check it", :rejected, :rejected),
+  ("554-5.1.1\r\n554 5.7.1 Check it", :rejected, :rejected),
+  ("550 unknown user", :rejected, :refused),
+  ("550", :rejected, :refused),
+  ("550 spam", :rejected, :refused),
+  ("550-Sorry\r\n550 5.7.1 Blocked", :rejected, :refused),
+  ("550 5.1.0 Sender address rejected", :refused, :refused),
+  ("553 5.1.8 Sender domain not found", :refused, :refused),
+  ("550 5.1.11 Other", :refused, :refused),
+  ("550 5.7.1 Blocked, not 5.1.1", :refused, :refused),
+  ("550-5.7.1 Blocked\r\n550 5.1.1 Check it", :refused, :refused),
+  ("554 no", :refused, :refused),
+  ("450 5.1.1 odd", :deferred, :deferred),
+  ("530 5.7.0 Authentication required", :deferred, :deferred),
+  ("550 5.4.5 Daily quota exceeded", :deferred, :deferred),
+
+  // The mail library drops an empty first line, which is an open question in NOTES.md.
+  ("550-\r\n550 5.7.1 Blocked", :refused, :refused),
+  ("554-\r\n554 5.1.1 Unknown", :rejected, :rejected),
+]
+
+test "a refusal is classified by its codes and by what it answers, with or without pipelining" {
+  FakeRelay.set_pipelining(each(false, true))
+  for (reply, at_recipient, later) in refusals {
+    cases: List<(Behavior, Outcome)> = [
+      (:refuse_recipient(reply), at_recipient),
+      (:refuse_recipient_and_hang_up(reply), at_recipient),
+      (:refuse_data(reply), later),
+      (:answer_message(reply), later),
+    ]
+    for (behavior, outcome) in cases {
+      FakeRelay.treat("ann", behavior)
+      expect send_to_fake().outcome == outcome
+    }
+  }
+}
+
+test "a refusal is shown even if the relay hangs up on the next command" {
+  FakeRelay.set_pipelining(true)
+  FakeRelay.treat("ann", :refuse_recipient_and_hang_up("554 5.7.1 denied"))
+  expect send_to_fake() == Answer { outcome: :refused, detail: "554 5.7.1 denied" }
+}
+
 test "a relay that's down, or refuses our sender, isn't the subscriber's fault" {
   expect send_now().outcome is :deferred
 
   FakeRelay.set_sender_reply("550 5.7.1 unknown sender")
   expect send_to_fake() == Answer { outcome: :deferred, detail: "550 5.7.1 unknown sender" }
+
+  // This would count if it answered the recipient.
+  FakeRelay.set_pipelining(each(false, true))
+  FakeRelay.set_sender_reply("550 5.1.1 unknown sender")
+  expect send_to_fake().outcome is :deferred
 }
 
 test "a reply with a NUL in it can be saved" {

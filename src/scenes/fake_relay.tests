@@ -10,6 +10,8 @@ pub const address: Str = "127.0.0.1:2525"
 pub type Behavior =
   | accept
   | refuse_recipient(Text)
+  | refuse_recipient_and_hang_up(Text)
+  | refuse_data(Text)
   | hang_up_before_message
   | answer_message(Text)
   | hang_up_after_message
@@ -31,6 +33,8 @@ pub port FakeRelay {
   behavior_for(recipient: Str) -> Behavior
   set_sender_reply(reply: Str)
   sender_reply() -> Text
+  set_pipelining(is_offered: Bool)
+  offers_pipelining() -> Bool
   record(take transaction: Transaction)
   transactions() -> List<Transaction>
 }
@@ -38,6 +42,7 @@ pub port FakeRelay {
 pub shared type State {
   behaviors: Map<Text, Behavior> = Map(),
   reply_to_sender: Text = "250 ok",
+  is_pipelining: Bool = false,
   seen: List<Transaction> = [],
 }
 
@@ -57,6 +62,8 @@ pub State is FakeRelay {
 
   fn set_sender_reply(edit self, reply: Str) { @reply_to_sender = reply }
   fn sender_reply(self) -> Text { @reply_to_sender }
+  fn set_pipelining(edit self, is_offered: Bool) { @is_pipelining = is_offered }
+  fn offers_pipelining(self) -> Bool { @is_pipelining }
   fn record(edit self, take transaction: Transaction) { @seen.push(transaction) }
   fn transactions(self) -> List<Transaction> { @seen }
 }
@@ -82,18 +89,24 @@ fn converse(client: net.Conn) {
     line = lines.line().utf8_lossy()
     path = (line.cut('<').1 else "").cut('>').0
     if line.starts_with("EHLO") {
-      client.add("250 relay.example\r\n")
+      client.add(
+        if FakeRelay.offers_pipelining() {
+          "250-relay.example\r\n250 PIPELINING\r\n"
+        } else {
+          "250 relay.example\r\n"
+        }
+      )
     } else if line.starts_with("MAIL") {
       current.sender = path
       client.add("{FakeRelay.sender_reply()}\r\n")
     } else if line.starts_with("RCPT") {
       current.recipients.push(path)
       behavior = FakeRelay.behavior_for(path)
-      if behavior is :refuse_recipient(_) | :hang_up_before_message { FakeRelay.record(current) }
-      if behavior is :hang_up_before_message { return }
-      client.add(if behavior is :refuse_recipient(reply) { "{reply}\r\n" } else { "250 ok\r\n" })
+      if not behavior.takes_message() { FakeRelay.record(current) }
+      client.add("{recipient_reply(behavior) else return}\r\n")
     } else if line == "DATA" {
-      client.add("354 go on\r\n")
+      client.add("{data_reply(behavior) else return}\r\n")
+      if not behavior.takes_message() { continue }
       current.message = read_message(client, edit lines) else return
       current.is_kept = match behavior {
         :answer_message(reply) | :answer_late(_, reply) => reply.starts_with("2")
@@ -105,6 +118,28 @@ fn converse(client: net.Conn) {
     } else {
       return
     }
+  }
+}
+
+fn Behavior.takes_message(self) -> Bool {
+  self is :accept | :answer_message(_) | :hang_up_after_message | :answer_late(_, _)
+}
+
+fn recipient_reply(behavior: Behavior) -> Text? {
+  match behavior {
+    :refuse_recipient(reply) | :refuse_recipient_and_hang_up(reply) => reply
+    :hang_up_before_message => none
+    else => "250 ok"
+  }
+}
+
+// Only a client that pipelines sends DATA after its recipient was refused.
+fn data_reply(behavior: Behavior) -> Text? {
+  match behavior {
+    :refuse_recipient(_) => "554 5.5.1 no valid recipients"
+    :refuse_recipient_and_hang_up(_) => none
+    :refuse_data(reply) => reply
+    else => "354 go on"
   }
 }
 
@@ -127,6 +162,6 @@ fn final_reply(behavior: Behavior) -> Text? {
       reply
     }
     :accept => "250 queued"
-    :refuse_recipient(_) | :hang_up_before_message | :hang_up_after_message => none
+    else => none
   }
 }
