@@ -23,6 +23,8 @@ attempts = []  # Each is a list of recipients, and the size of the message if al
 class Relay(socketserver.StreamRequestHandler):
     """Treats a recipient by the start of their address: full, gone, flaky or anything else."""
 
+    final_reply = "250 queued"
+
     def reply(self, text):
         self.wfile.write(text.encode() + b"\r\n")
 
@@ -47,7 +49,7 @@ class Relay(socketserver.StreamRequestHandler):
                 attempts.append((recipients, len(message)))
                 if recipients[0].startswith("flaky"):
                     return
-                self.reply("250 queued")
+                self.reply(self.final_reply)
             elif line.startswith(b"QUIT"):
                 return
             else:
@@ -156,6 +158,26 @@ def test_hundreds_of_subscribers(token):
     assert len(attempts) == 990
 
 
+def test_posts_that_are_refused(token):
+    """The threshold is 1, so one wrong point would suspend someone."""
+    active = list_all("/subscribers?status=active", token)
+    for number, reply in enumerate(["554 5.7.1 Relay access denied", "552 5.3.4 too big", "550 spam"]):
+        Relay.final_reply = reply
+        post = hand_in(b"Subject: Refused %d\n\nHello." % number)
+        statuses = deliver(post, token)
+        assert statuses == {"refused": 470, "waiting": 10, "in_review": 10}, statuses
+    assert list_all("/subscribers?status=active", token) == active
+    assert len(list_all("/deliveries?status=refused", token)) == 3 * 470
+
+    Relay.final_reply = "250 queued"
+    attempts.clear()
+    for each in list_all(f"/deliveries?post_id={post}&status=refused", token):
+        call("POST", f"/deliveries/{each['id']}/review", {"decision": "resend", "attempts": 1}, token)
+    wait_until(lambda: len(list_all(f"/deliveries?post_id={post}&status=accepted", token)) == 470)
+    copies = [recipients[0] for recipients, size in attempts if size]
+    assert len(set(copies)) == len(copies) == 470
+
+
 threading.Thread(target=RelayServer(("127.0.0.1", RELAY_PORT), Relay).serve_forever, daemon=True).start()
 servers = [start(PORT), start(PORT + 1)]
 try:
@@ -163,6 +185,7 @@ try:
     session = call("POST", "/login", {"name": "admin", "password": PASSWORD})["token"]
     test_largest_posts(session)
     test_hundreds_of_subscribers(session)
+    test_posts_that_are_refused(session)
 finally:
     for server in servers:
         server.kill()

@@ -207,6 +207,37 @@ test "whichever one thing fails, a resend is made once, and its deferral is retr
   })
 }
 
+test "whichever one thing fails, a refused copy is resent once, and its refusals aren't scored" {
+  set_time_limit(5m)
+  faults = each(fault_groups)
+  with_server(() => {
+    mo = log_in()
+    ann = subscribe(mo, "ann")
+    FakeRelay.treat("ann", :refuse_recipient_and_hang_up("554 5.7.1 relay access denied"))
+    publish(mo, "Lunch")
+    expect deliveries_become("refused")
+
+    FakeRelay.treat("ann", :refuse_data("552 5.3.4 too big"))
+    faults.during(() => {
+      _ = review(mo, 1, "resend", 1)
+      wait(1s)
+    })
+
+    // The moderator may have had no answer, so they ask again. Then any retries fall due.
+    expect review(mo, 1, "resend", 1).status() is 200 | 409
+    finish_deliveries()
+
+    // Besides the first attempt and the resend, there's only one for each deferral.
+    expect test_db.rows("select attempts - deferrals from delivery") == [["2"]]
+    expect attempts_for("ann").size <= mo.get("/deliveries/1").int_at("attempts")
+    expect ["refused", "in_review"].has(delivery_statuses()) and standing_of(mo, ann) == "active 0"
+
+    if faults.only.is_empty() {
+      expect delivery_statuses() == "refused" and attempts_for("ann").size == 2
+    }
+  })
+}
+
 // Lets time pass until no delivery is waiting or under way.
 fn finish_deliveries() {
   for _ in 0..12 {

@@ -8,12 +8,13 @@ import ./helpers { delivery_statuses, log_in, publish, review, standing_of, subs
 with scenarios, Keys, keys.KeyChecks = helpers.fake_keys(), FakeRelay = fake_relay.new()
 
 // What the relay does with any attempt that an action leads to.
-type Answer = accept | defer | reject | hang_up
+type Answer = accept | defer | reject | refuse | hang_up
 
 type Action =
   | publish(Answer)
   | let_days_pass(Answer)
   | resend(Answer)
+  | resend_refused(Answer)
   | confirm
   | unsubscribe
   | reinstate
@@ -35,6 +36,7 @@ fn Model.attempt(edit self, answer: Answer) -> Text {
   match answer {
     :accept => "accepted"
     :defer => "waiting"
+    :refuse => "refused"
     :hang_up => "in_review"
     :reject => {
       @score += 1
@@ -52,6 +54,9 @@ fn Model.apply(edit self, action: Action) {
       if @deliveries[at] == "waiting" { @deliveries[at] = @attempt(answer) }
     }
     :resend(answer) => if in_review is some(at) { @deliveries[at] = @attempt(answer) }
+    :resend_refused(answer) => if @deliveries.find("refused") is some(at) {
+      @deliveries[at] = @attempt(answer)
+    }
     :confirm => if in_review is some(at) { @deliveries[at] = "confirmed" }
     :unsubscribe => @status = "unsubscribed"
     :reinstate => if @status != "active" { self = Model { ..self, status: "active", score: 0 } }
@@ -62,11 +67,12 @@ table behavior_of(answer: Answer) -> Behavior {
   :accept  => :accept
   :defer   => :refuse_recipient("452 4.2.2 mailbox full")
   :reject  => :refuse_recipient("550 5.1.1 no such user")
+  :refuse  => :refuse_recipient("550 5.7.1 spam")
   :hang_up => :hang_up_after_message
 }
 
-fn review_oldest(mo: TestClient, decision: Str) {
-  queue = mo.get("/deliveries?status=in_review")
+fn review_oldest(mo: TestClient, status: Str, decision: Str) {
+  queue = mo.get("/deliveries?status={status}")
   if queue.int_at("items.size") == 0 { return }
   (id, attempts) = (queue.int_at("items.0.id"), queue.int_at("items.0.attempts"))
   expect review(mo, id, decision, attempts).status() == 200
@@ -79,15 +85,19 @@ fn check_history(actions: [Action]) {
     ann = subscribe(mo, "ann")
     var model = Model {}
     for step, action in actions {
-      if action is :publish(answer) | :let_days_pass(answer) | :resend(answer) {
+      if action is :publish(answer)
+          | :let_days_pass(answer)
+          | :resend(answer)
+          | :resend_refused(answer) {
         FakeRelay.treat("ann", behavior_of(answer))
       }
 
       match action {
         :publish(_) => publish(mo, "Post {step}")
         :let_days_pass(_) => move_clock(48h)
-        :resend(_) => review_oldest(mo, "resend")
-        :confirm => review_oldest(mo, "confirm")
+        :resend(_) => review_oldest(mo, "in_review", "resend")
+        :resend_refused(_) => review_oldest(mo, "refused", "resend")
+        :confirm => review_oldest(mo, "in_review", "confirm")
         :unsubscribe => expect mo.delete(ann).status() == 204
         :reinstate => {
           expected = if model.status == "active" { 409 } else { 200 }
@@ -125,5 +135,23 @@ test "a subscriber is suspended and reinstated twice, with copies waiting and in
     :unsubscribe,
     :reinstate,
     :publish(:accept),
+  ])
+}
+
+test "refused copies are resent to a subscriber who stays, leaves and comes back" {
+  check_history([
+    :publish(:reject),
+    :publish(:refuse),
+    :publish(:refuse),
+    :publish(:hang_up),
+    :resend(:refuse),
+    :resend_refused(:defer),
+    :let_days_pass(:refuse),
+    :let_days_pass(:accept),
+    :unsubscribe,
+    :resend_refused(:accept),
+    :reinstate,
+    :resend_refused(:hang_up),
+    :resend_refused(:accept),
   ])
 }
