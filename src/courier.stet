@@ -147,7 +147,16 @@ fn save(edit tx: Tx, found: Delivery?, answer: Answer) {
       == was.standing.bounce_score + (if answer.outcome is :rejected { 1 } else { 0 })
   }
 
-  // It's saved for that delivery's subscriber, along with any suspension that it leads to.
+  // Any other refusal leaves someone who was in good standing exactly as they were.
+  claim before save_standing(_, was, saved) {
+    any list_settings.get() returned list {
+      if answer.outcome is :refused and was.standing.bounce_score < list.bounce_threshold {
+        saved == was.standing
+      }
+    }
+  }
+
+  // The score is saved for that delivery's subscriber, along with any suspension that it leads to.
   claim before save_standing(_, was, saved) {
     found is some(delivery)
       and last lock_subscriber(_, delivery) returned was

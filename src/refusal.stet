@@ -15,6 +15,25 @@ const mailbox_codes: [Str] = [
 ]
 
 pub fn Refusal.is_about_mailbox(self) -> Bool {
+  // A status code decides by itself, and just these eight count.
+  claim if status_code(@text) is some(status) {
+    result
+      == (status is "5.1.1" | "5.1.2" | "5.1.3" | "5.1.6" | "5.1.10" | "5.2.1" | "5.2.2" | "5.4.4")
+  }
+
+  // Without one, just a 550, 551 or 553 to the recipient does.
+  claim if status_code(@text) is none {
+    result == (@answers_recipient and (@code == 550 or @code == 551 or @code == 553))
+  }
+
+  // I'm never blamed when the relay's code blames itself, the protocol, the post or a policy.
+  claim if status_code(@text) is some(status) and result {
+    not (status.starts_with("5.3.")
+      or status.starts_with("5.5.")
+      or status.starts_with("5.6.")
+      or status.starts_with("5.7."))
+  }
+
   match status_code(@text) {
     some(status) => mailbox_codes.has(status)
     none => @answers_recipient and @code is 550 | 551 | 553

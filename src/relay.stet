@@ -87,6 +87,12 @@ fn classify(only: RecipientResult, receipt: Receipt) -> Outcome {
 }
 
 fn refusal_in(only: RecipientResult, receipt: Receipt) -> Refusal {
+  claim result.code == only.code and result.text == only.message
+
+  // A reply to DATA or to the message is never taken for one to the recipient.
+  claim if receipt.stage is :recipients { result.answers_recipient }
+  claim if receipt.stage is not :recipients and receipt.code != 0 { not result.answers_recipient }
+
   // A relay that pipelines is sent DATA along with the recipient. If it refuses the recipient and
   // never answers DATA, the receipt ends at that stage, and only the recipient's result has a code.
   answers_recipient = receipt.stage is :recipients or (receipt.stage is :data and receipt.code == 0)
