@@ -6,10 +6,23 @@ An HTTP service on Postgres that runs one moderated mailing list. It holds each 
 |-|-|-|
 | accepts it | `accepted` | |
 | defers it, or can't be reached | `waiting`, for 5 minutes and then twice as long each time. After 11 tries it's `given_up` | |
-| refuses it for good | `bounced` | gets a point, and is `suspended` at the threshold |
+| refuses the subscriber's mailbox for good | `bounced` | gets a point, and is `suspended` at the threshold |
+| refuses it for good for any other reason | `refused`, until a moderator resends it | |
 | may have it, but never answers | `in_review`, until a moderator decides | |
 
 A delivery is `sending` during an attempt, and `skipped` if its subscriber is no longer active when its turn comes. NOTES.md has the finer rules.
+
+## Which refusals count
+
+A permanent refusal only adds to a score if its codes say that it's about that subscriber's mailbox.
+
+- A reply has a status code if the first word after its three digits is three numbers joined by dots, as in `550 5.1.1 User unknown`. In a reply of several lines, the first line decides. A code further on in the text means nothing.
+- A refusal with a status code counts if that's exactly 5.1.1, 5.1.2, 5.1.3, 5.1.6, 5.1.10, 5.2.1, 5.2.2 or 5.4.4, whether it answers the recipient or comes later.
+- A refusal with no status code counts if it's a 550, 551 or 553 that answers the recipient.
+
+**Nothing is guessed from a reply's words,** so a relay that gives no status codes can still get everyone scored, with `550 relay not permitted`.
+
+`GET /deliveries?status=refused` lists the refusals that didn't count. Once their cause is mended, resend each by the review route. Some 5xx replies are deferrals and not refusals: those that come before the recipient is named, and those that the mail library takes for passing trouble, such as `530 5.7.0` or `550 5.4.5`.
 
 ## Running it
 
@@ -60,7 +73,7 @@ In production, have your mail server pipe the list's mail to `/inbound` in the s
 | `GET /subscribers?status=&address=`, `GET /subscribers/:id` | Their scores and statuses: `active`, `suspended` or `unsubscribed` |
 | `DELETE /subscribers/:id`, `POST /subscribers/:id/reinstate` | Unsubscribes someone, or makes them active again with a score of 0 |
 | `GET /deliveries?status=&post_id=&subscriber_id=`, `GET /deliveries/:id` | Deliveries, with the relay's last answer. `?status=in_review` is the review queue |
-| `POST /deliveries/:id/review` | Takes `{"decision", "attempts"}`. The decision is `confirm` (it arrived), `drop` or `resend`, and `attempts` is the count that the delivery shows |
+| `POST /deliveries/:id/review` | Takes `{"decision", "attempts"}`. The decision is `confirm` (it arrived), `drop` or `resend`, and `attempts` is the count that the delivery shows. One that's `refused` or `given_up` only takes `resend` |
 | `POST /login`, `POST /logout`, `POST /password` | Take `{"name", "password"}`, nothing, and `{"old_password", "new_password"}` |
 | `GET /moderators`, `POST /moderators`, `DELETE /moderators/:id` | Lists them. An admin also adds `{"name", "password"}`, or disables one |
 
@@ -70,9 +83,10 @@ In production, have your mail server pipe the list's mail to `/inbound` in the s
 - Every attempt carries exactly one recipient.
 - The copy that the courier prepares is addressed to that delivery's subscriber, and holds that delivery's post. The mail library is handed that recipient and that message, at most once for each attempt.
 - An attempt only starts for a subscriber who was read as active and below the threshold, and a delivery is only skipped if its subscriber isn't.
-- The score that's saved with an answer is one higher after a permanent rejection, and otherwise unchanged. The one that's saved as an attempt begins is unchanged.
+- A permanent refusal is a bounce exactly when the rule above says so, given its status code and what it answers. Finding the status code in the reply's text, and telling from the mail library's receipt what it answers, are only tested.
+- The score that's saved with an answer is one higher after a bounce, and otherwise unchanged. The one that's saved as an attempt begins is unchanged.
 - Both times, an active subscriber is saved as suspended exactly when that score has reached the threshold, and anyone else keeps their status.
-- The status that the courier or a review saves for a delivery follows these rules. An accepted or confirmed one is final. An unknown outcome, or an attempt that was cut short, goes to review. Only a moderator's decision takes it out, and it's saved as they decided, in their name. Only a deferral or a moderator's resend leads to another attempt. The gaps grow, and the tries run out.
+- The status that the courier or a review saves for a delivery follows these rules. An accepted or confirmed one is final. An unknown outcome, or an attempt that was cut short, goes to review. Only a moderator's decision takes it out, and it's saved as they decided, in their name. A refused one stays so until a moderator resends it. Only a deferral or a moderator's resend leads to another attempt. The gaps grow, and the tries run out.
 - Only the functions that src/main.stet lists write to the list's tables, and only the courier sends mail.
 
 **Where the proofs stop.** They see which row is asked for and which values are saved, but not what the SQL does. They trust the job library to carry a prepared copy to the sender, and its answer back, and the mail library to send it unchanged and read the relay's replies. The writes that approve a post, add its deliveries, note the relay's words, or add, unsubscribe or reinstate someone have no proof. All of that is tested.
@@ -83,13 +97,13 @@ In production, have your mail server pipe the list's mail to `/inbound` in the s
 - A delivery can only be added for an approved post, and a decision on a post is final.
 - A subscriber has one delivery of each post, and one attempt under way at a time. A delivery is never deleted, or moved to another post or subscriber.
 - A delivery starts as `waiting`, and takes only the steps that the proved rules do. `accepted`, `confirmed`, `bounced`, `dropped` and `skipped` are final, and an attempt only goes back to `waiting` if it's counted as a deferral.
-- A delivery only leaves `in_review` or `given_up` by a write that names a moderator and its latest attempt.
+- A delivery only leaves `in_review`, `refused` or `given_up` by a write that names a moderator and its latest attempt.
 - A score is the number of that subscriber's bounced deliveries, less those that were forgiven. Only a reinstatement forgives them or makes someone active again, and it has to name a moderator.
 
 The database doesn't know the threshold or what the relay said, and can't tell whether the moderator who is named really asked.
 
 **Only tested:** parsing mail, what a moderator is shown of it, reading the settings, who may call each route, and that the rules hold through races, crashes and outages.
-- Two simulations try each of their single faults: a post that's accepted for one subscriber and rejected for another, and a moderator's resend that's deferred and then retried. Faults in combination, and orders of tasks, are only sampled. The "Partly tested" rows of `stet test --thorough` are those samples.
-- Generated histories of posts, retries, reviews and reinstatements are compared with a plain model.
+- Three simulations try each of their single faults: a post that's accepted for one subscriber and bounces for another, a moderator's resend that's deferred and then retried, and a refused copy that's resent and refused again. Faults in combination, and orders of tasks, are only sampled. The "Partly tested" rows of `stet test --thorough` are those samples.
+- Generated histories of posts, retries, refusals, reviews and reinstatements are compared with a plain model.
 - Generated mails check that a moderator is shown each part, and that the relay gets the bytes that were held.
-- test/run.py runs two built servers with 500 subscribers, and with the largest posts.
+- test/run.py runs two built servers with 500 subscribers, with posts that the relay refuses for all of them, and with the largest posts.
