@@ -25,8 +25,7 @@
 - A subscriber's address is ASCII, and two that differ only in case are the same. Adding one that's known gets 409, even if they have left, so reinstate them instead.
 - A subscriber is sent one copy at a time, and posts may reach them out of order. Posts that are approved together reach them about two seconds apart. An attempt that has begun isn't stopped by unsubscribing.
 - If the threshold is lowered, someone who is at or over it is suspended when their next delivery is due. Raising it reinstates nobody.
-- A relay that's down uses up a try, as any deferral does. So does a 5xx about our login or our sender that comes before the recipient is named.
-- A moderator may resend a delivery that was refused or given up, but can't confirm or drop it. Any resend has a fresh set of tries.
+- A relay that's down uses up a try, as any deferral does. Any resend has a fresh set of tries.
 - A moderator may resend a delivery whose outcome is unknown. If the first copy did arrive, the subscriber then has two, with the same Message-ID.
 - Bounces that come back later by mail aren't scored.
 - Deliveries, scores and suspensions from before the status `refused` stay as they were saved, whatever the relay had said. A build from before it still scores every permanent refusal, and can't show a refused delivery, so stop any that's running when you upgrade.
