@@ -1,17 +1,19 @@
 # Notes
 
 ## Open questions
-- **Does an empty first line decide?** In a reply of several lines the first should, but the mail library drops empty lines at the start. So `550-` followed by `550 5.7.1 Blocked` is read by its second line, and isn't scored, while `554-` followed by `554 5.1.1 Unknown` is. Telling these from one-line replies would take an SMTP client of our own.
+None.
 
 ## Rules that must always hold
 1. Nobody is sent a post that a moderator hasn't approved.
 2. Each copy is sent by itself, to exactly one recipient, who is that delivery's subscriber.
 3. No subscriber has more than one accepted delivery of a post.
-4. My bounce score only rises when the relay permanently refuses my mailbox, by the rule in README.md. A deferral or any other refusal never changes my score or costs me my place. Only a moderator's reinstatement lowers it.
+4. My bounce score only rises when my mailbox is permanently refused, by the relay or by a report to the return address of my own copy, by the rules in README.md. One copy never costs me more than one point. A deferral or any other failure never changes my score or costs me my place. Only a moderator's reinstatement lowers it.
 5. Once my score reaches the threshold I'm suspended, and nothing more is sent to me.
 6. A copy that may have arrived is never sent again, unless a moderator asks for that.
 7. A deferred copy is tried again, after a longer gap each time, until its tries run out.
 8. A refused copy is never sent again unless a moderator asks, and then only if I'm still active.
+9. A copy that the relay accepted is never sent again, even if it comes back.
+10. Mail that's handed to `/returns` never becomes a post.
 
 ## Other rules
 - A post goes to those who are active when it's approved, and still are when their turn comes. Someone who joins or is reinstated later isn't sent what they missed.
@@ -23,11 +25,17 @@
 - A post's `text` and `html` have every version of its text, and that of any mail that it forwards. Each other part is listed in `attachments`, and isn't opened. Text outside a multipart's parts isn't shown. The whole message can be downloaded.
 - A post's `subject` and `sender_name` show their first 1,000 bytes, with control characters as spaces.
 - A subscriber's address is ASCII, and two that differ only in case are the same. Adding one that's known gets 409, even if they have left, so reinstate them instead.
-- A subscriber is sent one copy at a time, and posts may reach them out of order. Posts that are approved together reach them about two seconds apart. An attempt that has begun isn't stopped by unsubscribing.
+- A subscriber is sent one copy at a time, and posts may reach them out of order. Posts that are approved together reach them about two seconds apart. An attempt that has begun isn't stopped by unsubscribing, or by a report that suspends them.
 - If the threshold is lowered, someone who is at or over it is suspended when their next delivery is due. Raising it reinstates nobody.
 - A relay that's down uses up a try, as any deferral does. Any resend has a fresh set of tries.
 - A moderator may resend a delivery whose outcome is unknown. If the first copy did arrive, the subscriber then has two, with the same Message-ID.
-- Bounces that come back later by mail aren't scored.
+- The mail library drops empty lines at the start of a reply. So `550-` followed by `550 5.7.1 Blocked` is read by its second line, and isn't scored, while `554-` followed by `554 5.1.1 Unknown` is.
+- Each copy's envelope sender is the bounce address with its delivery's own tag, which is the same on every attempt. A report to that address can make the delivery `bounced` or `returned`, and both are final.
+- A report adds no point if its subscriber was reinstated after that delivery's last attempt began.
+- A returned mail that's been kept gets 200 when it's handed in again, even while its delivery is `sending`. All addresses that have no tag count as one for that, and an empty `to` gets 400.
+- A report's first recipient is its second group of fields, or its first if that names a recipient. An empty Action or Status is a missing one.
+- After a report, `last_answer` shows the first 1,000 bytes of its status and Diagnostic-Code, with control characters as spaces.
+- A report that comes while a moderator's resend is waiting has no effect, so the resend goes ahead.
 - Deliveries, scores and suspensions from before the status `refused` stay as they were saved, whatever the relay had said. A build from before it still scores every permanent refusal, and can't show a refused delivery, so stop any that's running when you upgrade.
 - An operator can't delete a delivery or adjust a score by hand in SQL, since the database refuses it. For the same reason, a build from before the migration `add_reviewed_attempt` still delivers posts, but its reviews and reinstatements get 500.
 - If the server dies during an attempt, or loses its database for more than a few seconds, that delivery goes to review, even if the message hadn't been handed over yet.
