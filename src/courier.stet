@@ -13,6 +13,7 @@ import ./list_settings
 import ./posts { Post }
 import ./progress { Event }
 import ./relay { Answer }
+import ./return_address
 import ./standing { Standing, Threshold }
 import ./subscribers { Subscriber }
 
@@ -30,7 +31,7 @@ pub fn run(through: mail.Relay) {
   )
 }
 
-data Envelope { recipient: smtp.Address, message: List<u8> }
+data Envelope { sender: smtp.Address, recipient: smtp.Address, message: List<u8> }
 
 // Returns what to send, or none if nothing is to be sent now.
 fn begin(edit tx: Tx, delivery: Delivery, _was_cut_short: Bool) -> Envelope? {
@@ -49,6 +50,15 @@ fn begin(edit tx: Tx, delivery: Delivery, _was_cut_short: Bool) -> Envelope? {
       and locked.standing.status is :active
       and any list_settings.get() returned list {
         locked.standing.bounce_score < list.bounce_threshold
+      }
+  }
+
+  // The sender is the bounce address, with the tag that's saved for this delivery.
+  claim if succeeds and result is some(envelope) {
+    last deliveries.advance(_, delivery, :start) returned started
+      and started.tag is some(tag)
+      and any list_settings.get() returned list {
+        return_address.with_tag(list.bounce_address, tag) == some(envelope.sender)
       }
   }
 
@@ -97,18 +107,22 @@ fn begin(edit tx: Tx, delivery: Delivery, _was_cut_short: Bool) -> Envelope? {
     return none
   }
 
-  threshold = list_settings.get().bounce_threshold
+  list = list_settings.get()
+  threshold = list.bounce_threshold
   subscriber = lock_subscriber(edit tx, delivery)
   save_standing(edit tx, subscriber, subscriber.standing.held_to(threshold))
 
   event = turn(subscriber.standing, threshold, is_being_sent_to(edit tx, subscriber))
-  deliveries.advance(edit tx, delivery, event)
+  advanced = deliveries.advance(edit tx, delivery, event)
   if event is not :start { return none }
 
   post = find_post(edit tx, delivery)
   if post.status is not :approved { panic("only an approved post has deliveries") }
 
+  tag = advanced.tag else panic("an attempt has a tag")
   Envelope {
+    sender: return_address.with_tag(list.bounce_address, tag)
+      else panic("its length was checked at startup"),
     recipient: smtp.Address.parse(subscriber.address) else panic("it was checked as they joined"),
     message: post.message,
   }
@@ -131,13 +145,13 @@ fn turn(standing: Standing, threshold: Threshold, is_busy: Bool) -> Event {
 
 fn send(through: mail.Relay, envelope: Envelope) -> Answer {
   // The relay is given this envelope, once, and its answer is the one that's passed on.
-  claim before relay.send(_, _, recipient, message) {
-    recipient == envelope.recipient and message == envelope.message
+  claim before relay.send(_, sender, recipient, message) {
+    sender == envelope.sender and recipient == envelope.recipient and message == envelope.message
   }
 
   claim relay.send.calls.size == 1 and last relay.send returned result
 
-  relay.send(through, list_settings.get().bounce_address, envelope.recipient, envelope.message)
+  relay.send(through, envelope.sender, envelope.recipient, envelope.message)
 }
 
 fn save(edit tx: Tx, found: Delivery?, answer: Answer) {
@@ -177,7 +191,7 @@ fn save(edit tx: Tx, found: Delivery?, answer: Answer) {
   subscriber = lock_subscriber(edit tx, delivery)
   threshold = list_settings.get().bounce_threshold
   save_standing(edit tx, subscriber, subscriber.standing.after(answer.outcome, threshold))
-  deliveries.advance(edit tx, delivery, :end(answer.outcome))
+  _ = deliveries.advance(edit tx, delivery, :end(answer.outcome))
   save_answer(edit tx, delivery, answer)
 }
 

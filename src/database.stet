@@ -243,5 +243,17 @@ pub Migrations is db.Schema {
         """,
     ),
     db_rules.drop("delivery_follows_its_steps"),
+    db.step(
+      "add_delivery_tag",
+      """
+        alter table delivery add column tag text;
+        create unique index delivery_by_tag on delivery (tag) where tag is not null
+        """,
+    ),
+    db_rules.on_update(
+      "delivery_keeps_its_tag",
+      "delivery",
+      "old.tag is null or new.tag = old.tag",
+    ),
   ]
 }

@@ -232,3 +232,15 @@ test "a score only falls, and a suspension only ends, when a moderator reinstate
     expect broken_rule([reinstate]) == "reinstating_needs_a_moderator"
   })
 }
+
+test "a tag belongs to one delivery, for good" {
+  with_database(connection => with db.Pool = db.new_pool(), db.Db = connection {
+    for id in [1, 2] { add_delivery(id, :waiting) }
+    expect broken_rule(["update delivery set tag = 'a' where id = 1"]) == ""
+    expect broken_rule(["update delivery set tag = 'a' where id = 2"]) == "it already exists"
+    each_breaks("delivery_keeps_its_tag", [
+      "update delivery set tag = 'b' where id = 1",
+      "update delivery set tag = null where id = 1",
+    ])
+  })
+}

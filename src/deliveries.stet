@@ -9,6 +9,7 @@ import server/tables
 import server/verbs { Verbs }
 import ./moderators { Moderator }
 import ./progress { Decision, Event, Progress, Status }
+import ./return_address { Tag }
 import ./subscribers { Subscriber }
 
 pub fn add_routes(edit router: http.Router<Text>) {
@@ -17,7 +18,8 @@ pub fn add_routes(edit router: http.Router<Text>) {
   router.change("POST /deliveries/:id/review", review)
 }
 
-// The last two fields say who made the latest decision in review, and about which attempt.
+// `reviewed_by` and `reviewed_attempt` say who made the latest decision in review, and about which
+// attempt. A delivery gets its `tag` as its first attempt begins.
 pub data Delivery is Row {
   id: Int,
   post_id: Int,
@@ -25,6 +27,7 @@ pub data Delivery is Row {
   progress: Progress,
   reviewed_by: Text?,
   reviewed_attempt: Int?,
+  tag: Tag?,
 }
 
 pub Delivery is tables.Shared {
@@ -40,21 +43,31 @@ pub fn add_all(edit tx: Tx, post_id: Int) {
     """)
 }
 
-// Saves what an event does to a delivery, which the caller has locked.
-pub fn advance(edit tx: Tx, delivery: Delivery, event: Event) {
+// Saves what an event does to a delivery, which the caller has locked, and returns it as it then
+// is.
+pub fn advance(edit tx: Tx, delivery: Delivery, event: Event) -> Delivery {
   // A moderator's decision has to come through `review`, which says whose it is.
   proved require event is not :review(_)
 
   // What's saved is what the rules make of that event, and nothing else changes.
   claim before Tx.save<Delivery, sql.Everyone, Delivery>(_, _, was, saved) {
     was == delivery
-      and saved == Delivery { ..delivery, progress: saved.progress }
+      and saved == Delivery { ..delivery, progress: saved.progress, tag: saved.tag }
       and follows(was, event, saved)
   }
 
-  claim if succeeds { Tx.save called }
+  claim if succeeds {
+    Tx.save<Delivery, sql.Everyone, Delivery>(_, _, _, result) called
+  }
 
-  tx.save(Delivery.rows(), delivery, delivery.after(event))
+  // Every attempt has a tag, and it's the same one each time.
+  claim if succeeds and event is :start { result.tag is not none }
+  claim if succeeds and delivery.tag is not none { result.tag == delivery.tag }
+
+  var next = delivery.after(event)
+  if event is :start and next.tag is none { next.tag = return_address.new_tag() }
+  tx.save(Delivery.rows(), delivery, next)
+  next
 }
 
 spec fn follows(was: Delivery, event: Event, saved: Delivery) -> Bool {

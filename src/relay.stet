@@ -24,7 +24,10 @@ const time_limits = mail.Options { command_timeout: 60s, stall_timeout: 60s }
 const forwarding = mail.RawOptions { line_ends: :convert, long_lines: :fold, eight_bit: :allow }
 
 pub fn send(relay: Relay, sender: smtp.Address, recipient: smtp.Address, message: [u8]) -> Answer {
-  claim before mail.Session.send_raw(_, _, to, _, _) { to == [recipient] }
+  claim before mail.Session.send_raw(_, from, to, _, _) {
+    from == some(sender) and to == [recipient]
+  }
+
   claim mail.Session.send_raw.calls.size == 1
 
   // The body is that message, and nothing else.

@@ -1,5 +1,6 @@
 import keys
-import server/scenarios { consistently, start, wait }
+import server/scenarios { consistently, kill, move_clock, run_command, start, wait }
+import server/test_db
 import ../message
 import ./fake_relay { FakeRelay, attempts_for }
 import ./helpers {
@@ -9,6 +10,10 @@ import ./helpers {
 with scenarios, Keys, keys.KeyChecks = helpers.fake_keys(), FakeRelay = fake_relay.new()
 
 const no_such_user: Str = "550 5.1.1 no such user"
+
+fn tag_of(delivery: Int) -> Text {
+  test_db.rows("select tag from delivery order by id")[delivery - 1][0] else panic("it was tried")
+}
 
 test "only an approved post goes out, and each subscriber's copy goes by itself" {
   with_server(() => {
@@ -20,11 +25,42 @@ test "only an approved post goes out, and each subscriber's copy goes by itself"
     expect deliveries_become("accepted accepted")
     expect consistently(10s, () => FakeRelay.transactions().size == 2)
 
-    for name in ["ann", "bo"] {
+    for at, name in ["ann", "bo"] {
       sent = attempts_for(name)[0]
-      expect sent.recipients.size == 1 and sent.sender == "bounces@lists.example"
+      expect sent.recipients.size == 1 and sent.sender == "bounces+{tag_of(at + 1)}@lists.example"
       expect sent.message == mo.get("/posts/3/message").body
     }
+  })
+}
+
+test "each delivery has its own return address, which is the same on every attempt" {
+  with_server(() => {
+    mo = log_in()
+    for name in ["ann", "bob", "cy"] { _ = subscribe(mo, name) }
+    FakeRelay.treat("cy", :answer_message("451 4.3.0 try later"))
+    publish(mo, "Lunch")
+    expect deliveries_become("accepted accepted waiting")
+
+    FakeRelay.treat("cy", :accept)
+    kill()
+    start([])
+    move_clock(5m)
+    expect deliveries_become("accepted accepted accepted")
+    expect attempts_for("cy").map(each => copy each.sender)
+      == List.filled(2, "talk+{tag_of(3)}@lists.example")
+    for sent in FakeRelay.transactions() { expect sent.message == mo.get("/posts/1/message").body }
+
+    publish(mo, "Dinner")
+    expect deliveries_become("accepted ".repeat(6).trim())
+    expect Set.of(FakeRelay.transactions().map(each => copy each.sender)).size == 6
+  })
+}
+
+test "a bounce address that's too long for a tag stops the server, even if it's the list's own" {
+  with_server(() => {
+    kill()
+    stopped = run_command("{each("BOUNCE_ADDRESS", "LIST_ADDRESS")}={"a".repeat(32)}@lists.example")
+    expect stopped.exit_code == 2 and stopped.stderr.contains("too long to take a tag")
   })
 }
 
