@@ -154,7 +154,7 @@ fn header_for_list(
 
 // Anyone can post, so a header may be huge. An encoded word can also hold any character, including
 // a NUL, which Postgres can't store.
-fn for_listing(text: Str) -> Text {
+pub fn for_listing(text: Str) -> Text {
   var shown = ""
   for char in text.first_bytes(max_listed_bytes).chars {
     shown.push_char(if char.is_unsafe_to_print() { ' ' } else { char })
