@@ -84,6 +84,8 @@ pub Migrations is db.Schema {
           where status = 'sending'
         """,
     ),
+
+    // This is replaced by `delivery_follows_its_steps_v3` and `coming_back_needs_a_report`.
     db_rules.on_update(
       "accepted_is_final",
       "delivery",
@@ -227,7 +229,7 @@ pub Migrations is db.Schema {
     ),
     db_rules.drop("review_needs_a_moderator"),
 
-    // Any status that isn't on the left is final.
+    // This and `review_needs_a_moderator_v2` are each replaced by a `_v3`.
     db_rules.on_update(
       "delivery_follows_its_steps_v2",
       "delivery",
@@ -255,5 +257,85 @@ pub Migrations is db.Schema {
       "delivery",
       "old.tag is null or new.tag = old.tag",
     ),
+
+    // A report with the effect `bounced` or `returned` is what gave its delivery that status.
+    db.step(
+      "create_returned_mail",
+      """
+        create table returned_mail (
+          id bigserial primary key,
+          fingerprint text not null unique,
+          delivery_id bigint references delivery,
+          effect text not null,
+          message bytea not null,
+          received_at timestamptz not null default now());
+        create index returned_mail_by_effect on returned_mail (effect, id);
+        create index returned_mail_by_delivery on returned_mail (delivery_id, id);
+        create unique index one_deciding_report on returned_mail (delivery_id)
+          where effect in ('bounced', 'returned')
+        """,
+    ),
+
+    // By these two, the report and the step that it leads to are saved together or not at all.
+    db_rules.on_update(
+      "coming_back_needs_a_report",
+      "delivery",
+      """
+        case when old.status not in ('sending', new.status) and new.status in ('bounced', 'returned')
+          then exists (
+            select 1 from returned_mail where delivery_id = new.id and effect = new.status)
+          else true end
+        """,
+    ),
+    db_rules.on_insert(
+      "report_has_its_effect",
+      "returned_mail",
+      """
+        new.effect not in ('bounced', 'returned')
+        or exists (select 1 from delivery where id = new.delivery_id and status = new.effect)
+        """,
+    ),
+    db_rules.on_update("returned_mail_is_final", "returned_mail", "false"),
+    db_rules.on_delete(
+      "deciding_report_is_kept",
+      "returned_mail",
+      "old.effect not in ('bounced', 'returned')",
+    ),
+
+    // These two let a report end a delivery that the relay may have taken.
+    db_rules.on_update(
+      "review_needs_a_moderator_v3",
+      "delivery",
+      """
+        case when old.status in ('in_review', 'given_up', 'refused')
+            and new.status not in (old.status, 'bounced', 'returned')
+          then new.reviewed_by is not null and new.reviewed_attempt = old.attempts
+          else (new.reviewed_by, new.reviewed_attempt)
+            is not distinct from (old.reviewed_by, old.reviewed_attempt) end
+        """,
+    ),
+    db_rules.drop("review_needs_a_moderator_v2"),
+
+    // Any status that isn't on the left is final.
+    db_rules.on_update(
+      "delivery_follows_its_steps_v3",
+      "delivery",
+      """
+        new.status = old.status or case old.status
+          when 'waiting' then new.status in ('sending', 'skipped')
+          when 'sending' then new.status in
+            ('accepted', 'bounced', 'refused', 'in_review', 'waiting', 'given_up')
+          when 'in_review' then new.status in
+            ('confirmed', 'dropped', 'waiting', 'bounced', 'returned')
+          when 'accepted' then new.status in ('bounced', 'returned')
+          when 'confirmed' then new.status in ('bounced', 'returned')
+          when 'dropped' then new.status in ('bounced', 'returned')
+          when 'given_up' then new.status = 'waiting'
+          when 'refused' then new.status = 'waiting'
+          else false end
+        """,
+    ),
+    db_rules.drop("delivery_follows_its_steps_v2"),
+    db_rules.drop("accepted_is_final"),
   ]
 }

@@ -40,10 +40,11 @@ fn each_breaks(rule: Str, statements: [sql.Statement]) {
 
 // Changes a delivery's status, with everything that has to go with that change.
 fn move(id: Int, from: Status, to: Status) -> Text {
-  is_review = from is :in_review | :given_up | :refused
+  is_report = from is not :sending and to is :bounced | :returned
+  is_review = from is :in_review | :given_up | :refused and not is_report
   is_deferral = from is :sending and to is :waiting | :given_up
   points = if to is :bounced { 1 } else { 0 }
-  broken_rule([
+  var statements: List<sql.Statement> = [
     """
       update delivery set
         status = {to},
@@ -55,7 +56,16 @@ fn move(id: Int, from: Status, to: Status) -> Text {
       where id = {id}
       """,
     "update subscriber set bounce_score = bounce_score + {points} where id = {id}",
-  ])
+  ]
+  if is_report { statements.push(keep_report(id, to.name)) }
+  broken_rule(statements)
+}
+
+fn keep_report(id: Int, effect: Str) -> sql.Statement {
+  """
+    insert into returned_mail (fingerprint, delivery_id, effect, message)
+    values (gen_random_uuid()::text, {id}, {effect}, '')
+    """
 }
 
 // Adds a subscriber and their delivery of post 1, which both get this id, and takes it to a status.
@@ -71,6 +81,7 @@ fn add_delivery(id: Int, status: Status) {
     :sending | :skipped => [status]
     :accepted | :bounced | :refused | :in_review | :given_up => [:sending, status]
     :confirmed | :dropped => [:sending, :in_review, status]
+    :returned => [:sending, :accepted, status]
   }
 
   var from = Status.waiting
@@ -93,6 +104,8 @@ fn next_statuses(status: Status) -> List<Status> {
     :review(:confirm),
     :review(:drop),
     :review(:resend),
+    :report(:mailbox),
+    :report(:other),
   ]
   [0, 10].flat_map(deferrals => {
     was = progress.Progress { status, attempts: 1, deferrals, due_at: none }
@@ -111,11 +124,11 @@ test "the database allows just the changes of status that the proved rules make"
   })
 }
 
-test "a delivery only leaves review with a moderator's decision about its last attempt" {
+test "with no report, a delivery only leaves review by a decision about its last attempt" {
   with_database(connection => with db.Pool = db.new_pool(), db.Db = connection {
     add_delivery(1, :in_review)
     add_delivery(2, :given_up)
-    each_breaks("review_needs_a_moderator_v2", [
+    each_breaks("review_needs_a_moderator_v3", [
       "update delivery set status = 'waiting' where id = 1",
       "update delivery set status = 'confirmed' where id = 1",
       "update delivery set status = 'dropped', reviewed_by = 'mo' where id = 1",
@@ -128,7 +141,7 @@ test "a delivery only leaves review with a moderator's decision about its last a
     expect move(1, :in_review, :waiting) == "" and move(1, :waiting, :sending) == ""
     expect move(1, :sending, :in_review) == ""
     expect broken_rule(["update delivery set status = 'waiting' where id = 1"])
-      == "review_needs_a_moderator_v2"
+      == "review_needs_a_moderator_v3"
     expect move(1, :in_review, :waiting) == ""
   })
 }
@@ -136,7 +149,7 @@ test "a delivery only leaves review with a moderator's decision about its last a
 test "a refused delivery is only queued again by a moderator's decision about its last attempt" {
   with_database(connection => with db.Pool = db.new_pool(), db.Db = connection {
     add_delivery(1, :refused)
-    each_breaks("review_needs_a_moderator_v2", [
+    each_breaks("review_needs_a_moderator_v3", [
       "update delivery set status = 'waiting'",
       "update delivery set status = 'waiting', reviewed_by = 'mo'",
       "update delivery set status = 'waiting', reviewed_attempt = 1",
@@ -146,7 +159,7 @@ test "a refused delivery is only queued again by a moderator's decision about it
     // One resend doesn't cover the next refusal.
     expect move(1, :refused, :waiting) == "" and move(1, :waiting, :sending) == ""
     expect move(1, :sending, :refused) == ""
-    expect broken_rule(["update delivery set status = 'waiting'"]) == "review_needs_a_moderator_v2"
+    expect broken_rule(["update delivery set status = 'waiting'"]) == "review_needs_a_moderator_v3"
   })
 }
 
@@ -242,5 +255,39 @@ test "a tag belongs to one delivery, for good" {
       "update delivery set tag = 'b' where id = 1",
       "update delivery set tag = null where id = 1",
     ])
+  })
+}
+
+test "a delivery only comes back along with a report on it, which says so and is kept" {
+  with_database(connection => with db.Pool = db.new_pool(), db.Db = connection {
+    from: Status = each(:accepted, :in_review, :confirmed, :dropped)
+    (to, other, points) = each(("bounced", "returned", 1), ("returned", "bounced", 0))
+    add_delivery(1, from)
+    add_delivery(2, from)
+    step: sql.Statement = "update delivery set status = {to} where id = 1"
+    score: sql.Statement = "update subscriber set bounce_score = {points} where id = 1"
+
+    expect broken_rule([step, score]) == "coming_back_needs_a_report"
+    for (id, effect) in [(1, "none"), (1, other), (2, to)] {
+      expect broken_rule([step, score, keep_report(id, effect)]) == "coming_back_needs_a_report"
+    }
+
+    expect broken_rule([keep_report(1, to)]) == "report_has_its_effect"
+    expect broken_rule([step, score, keep_report(1, to)]) == ""
+    expect broken_rule([keep_report(1, to)]) == "it already exists"
+    expect broken_rule(["update returned_mail set effect = 'none'"]) == "returned_mail_is_final"
+    expect broken_rule(["delete from returned_mail"]) == "deciding_report_is_kept"
+  })
+}
+
+test "a report costs one point if it's a bounce, and none if it isn't" {
+  with_database(connection => with db.Pool = db.new_pool(), db.Db = connection {
+    add_delivery(1, :accepted)
+    (to, points) = each(("bounced", 0), ("bounced", 2), ("returned", 1))
+    expect broken_rule([
+      "update delivery set status = {to}",
+      "update subscriber set bounce_score = {points}",
+      keep_report(1, to),
+    ]) == "score_counts_the_bounces"
   })
 }

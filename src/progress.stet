@@ -8,13 +8,14 @@ pub type Status =
   | waiting
   | sending
   | accepted
-  | bounced    // The relay refused its subscriber's mailbox for good.
+  | bounced    // Its subscriber's mailbox was refused for good, by the relay or in a report.
   | refused    // The relay refused it for good, for any other reason.
   | in_review  // Nobody knows whether its last attempt arrived.
   | confirmed  // A moderator found that it did.
   | dropped    // A moderator chose not to send it again.
   | given_up   // Its last try was deferred too.
   | skipped    // Its subscriber was suspended or had left when its turn came.
+  | returned   // A report says that it failed, for a reason other than the mailbox.
 
 pub Status is Json, Row
 
@@ -30,6 +31,9 @@ pub type Event =
   | skip
   | end(Outcome)
   | review(Decision)
+  | report(Cause)  // A report by mail says that the copy failed.
+
+pub type Cause = mailbox | other
 
 // What a moderator may do with a delivery in review. One that was refused or given up can be
 // resent too.
@@ -48,11 +52,21 @@ pub proof fn gaps_grow() {
 
 // Returns the progress after an event, or none if that event can't happen to it now.
 pub fn Progress.after(self, event: Event, now: Moment) -> Progress? {
-  // A delivery that's known to have arrived is final.
-  claim if @status is :accepted | :confirmed { result is none }
+  // A copy that the relay took is never sent again. It can only come back, and that's final.
+  claim if @status is :accepted | :confirmed | :dropped {
+    (result is not none) == (event is :report(_))
+  }
 
-  // Only a moderator takes a delivery out of review, and they always can.
-  claim if @status is :in_review { (result is not none) == (event is :review(_)) }
+  claim if @status is :bounced | :returned { result is none }
+
+  // Only a moderator or a report takes a delivery out of review, and they always can.
+  claim if @status is :in_review { (result is not none) == (event is :review(_) | :report(_)) }
+
+  // A report only ends a delivery that the relay may have taken, and does so by its cause.
+  claim if event is :report(cause) and result is some(next) {
+    @status is :accepted | :in_review | :confirmed | :dropped
+      and next.status == (if cause is :mailbox { Status.bounced } else { :returned })
+  }
 
   // A refused delivery stays so until a moderator resends it, which they always can.
   claim if @status is :refused { (result is not none) == (event is :review(:resend)) }
@@ -102,9 +116,12 @@ pub fn Progress.after(self, event: Event, now: Moment) -> Progress? {
     result is some(next) and next.status is :waiting
   }
 
-  // Only the relay's own answer makes a delivery accepted, bounced or refused.
-  claim if result is some(next) and next.status is :accepted | :bounced | :refused {
-    event is :end(_)
+  // Only the relay's own answer makes a delivery accepted or refused, and only a report makes it
+  // returned. Either can make it bounced.
+  claim if result is some(next) and next.status is :accepted | :refused { event is :end(_) }
+  claim if result is some(next) and next.status is :returned { event is :report(:other) }
+  claim if result is some(next) and next.status is :bounced {
+    event is :end(:rejected) | :report(:mailbox)
   }
 
   // A review ends as the moderator decided.
@@ -133,6 +150,9 @@ pub fn Progress.after(self, event: Event, now: Moment) -> Progress? {
     (:in_review, :review(:drop)) => @ended_as(:dropped)
     (:in_review | :given_up | :refused, :review(:resend)) => {
       Progress { ..self, status: :waiting, deferrals: 0, due_at: now }
+    }
+    (:accepted | :in_review | :confirmed | :dropped, :report(cause)) => {
+      @ended_as(if cause is :mailbox { :bounced } else { :returned })
     }
     else => none
   }
