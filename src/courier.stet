@@ -8,14 +8,14 @@ import server/jobs_sql
 import server/mail
 import server/row
 import server/tables { Shared }
-import ./deliveries { Delivery }
+import ./deliveries { Delivery, lock_subscriber, save_answer }
 import ./list_settings
 import ./posts { Post }
 import ./progress { Event }
 import ./relay { Answer }
 import ./return_address
 import ./standing { Standing, Threshold }
-import ./subscribers { Subscriber }
+import ./subscribers { Subscriber, is_status_due, save_standing }
 
 // Every copy of the server runs this, and they share out the work.
 pub fn run(through: mail.Relay) {
@@ -192,36 +192,7 @@ fn save(edit tx: Tx, found: Delivery?, answer: Answer) {
   threshold = list_settings.get().bounce_threshold
   save_standing(edit tx, subscriber, subscriber.standing.after(answer.outcome, threshold))
   _ = deliveries.advance(edit tx, delivery, :end(answer.outcome))
-  save_answer(edit tx, delivery, answer)
-}
-
-fn save_answer(edit tx: Tx, delivery: Delivery, answer: Answer) {
-  tx.must_change("""
-    update {Delivery.rows()} set last_answer = {answer.detail}, answered_at = now()
-    where id = {delivery.id}
-    """)
-}
-
-// An active subscriber is suspended exactly when the saved score has reached the list's threshold.
-// Anyone else keeps their status.
-spec fn is_status_due(was: Standing, saved: Standing) -> Bool {
-  any list_settings.get() returned list {
-    if was.status is :active and saved.bounce_score >= list.bounce_threshold {
-      saved.status is :suspended
-    } else {
-      saved.status == was.status
-    }
-  }
-}
-
-fn lock_subscriber(edit tx: Tx, delivery: Delivery) -> Subscriber {
-  claim if succeeds {
-    any Tx.find_for_update<Subscriber, Subscriber, sql.Everyone, Int>(_, _, id) returned found {
-      id == delivery.subscriber_id and found == some(result)
-    }
-  }
-
-  row.required(tx.find_for_update<Subscriber>(Subscriber.rows(), delivery.subscriber_id))
+  save_answer(edit tx, delivery, answer.detail)
 }
 
 data StoredPost is Row { id: Int, status: posts.Status, message: List<u8> }
@@ -234,16 +205,6 @@ fn find_post(edit tx: Tx, delivery: Delivery) -> StoredPost {
   }
 
   row.required(tx.find<StoredPost>(Post.rows(), delivery.post_id))
-}
-
-fn save_standing(edit tx: Tx, subscriber: Subscriber, standing: Standing) {
-  claim before Tx.save<Subscriber, sql.Everyone, Subscriber>(_, _, was, saved) {
-    was == subscriber and saved == Subscriber { ..subscriber, standing }
-  }
-
-  claim Tx.save.calls.size == 1
-
-  tx.save(Subscriber.rows(), subscriber, Subscriber { ..subscriber, standing })
 }
 
 // The answer holds for as long as the subscriber is locked.

@@ -5,6 +5,7 @@ import sql { Row }
 import server/db { Page, Tx }
 import server/http
 import server/owned
+import server/row
 import server/tables
 import server/verbs { Verbs }
 import ./moderators { Moderator }
@@ -154,4 +155,21 @@ fn review(moderator: Moderator, edit tx: Tx, id: Int, given: Review) -> View {
   })
 
   show_delivery(moderator, edit tx, id)
+}
+
+pub fn save_answer(edit tx: Tx, delivery: Delivery, answer: Str) {
+  tx.must_change("""
+    update {Delivery.rows()} set last_answer = {answer}, answered_at = now()
+    where id = {delivery.id}
+    """)
+}
+
+pub fn lock_subscriber(edit tx: Tx, delivery: Delivery) -> Subscriber {
+  claim if succeeds {
+    any Tx.find_for_update<Subscriber, Subscriber, sql.Everyone, Int>(_, _, id) returned found {
+      id == delivery.subscriber_id and found == some(result)
+    }
+  }
+
+  row.required(tx.find_for_update<Subscriber>(Subscriber.rows(), delivery.subscriber_id))
 }

@@ -29,13 +29,13 @@ claim never uses relay.send except [courier.send]
 claim never uses courier.begin except [courier.run]
 claim never uses courier.send except [courier.run]
 claim never uses courier.save except [courier.run]
-claim never uses courier.save_standing except [courier.begin, courier.save]
+claim never uses subscribers.save_standing except [courier.begin, courier.save]
 claim never uses deliveries.advance except [courier.begin, courier.save]
 
 // Only these write to the list's tables, so a new route can't go round them unnoticed.
 claim never uses Db.write except [
-  courier.save_standing,
-  courier.save_answer,
+  subscribers.save_standing,
+  deliveries.save_answer,
   deliveries.add_all,
   deliveries.advance,
   deliveries.review,

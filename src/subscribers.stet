@@ -9,6 +9,7 @@ import server/http { Created }
 import server/owned
 import server/tables
 import server/verbs { Verbs }
+import ./list_settings
 import ./moderators { Moderator }
 import ./standing { Score, Standing, Status }
 
@@ -77,4 +78,26 @@ fn reinstate(moderator: Moderator, edit tx: Tx, id: Int) -> View {
     where id = {id}
     """)
   show_subscriber(moderator, edit tx, id)
+}
+
+// An active subscriber is suspended exactly when the saved score has reached the list's threshold.
+// Anyone else keeps their status.
+pub spec fn is_status_due(was: Standing, saved: Standing) -> Bool {
+  any list_settings.get() returned list {
+    if was.status is :active and saved.bounce_score >= list.bounce_threshold {
+      saved.status is :suspended
+    } else {
+      saved.status == was.status
+    }
+  }
+}
+
+pub fn save_standing(edit tx: Tx, subscriber: Subscriber, standing: Standing) {
+  claim before Tx.save<Subscriber, sql.Everyone, Subscriber>(_, _, was, saved) {
+    was == subscriber and saved == Subscriber { ..subscriber, standing }
+  }
+
+  claim Tx.save.calls.size == 1
+
+  tx.save(Subscriber.rows(), subscriber, Subscriber { ..subscriber, standing })
 }
