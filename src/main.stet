@@ -18,19 +18,28 @@ import ./moderation
 import ./moderators { admin_role }
 import ./posts
 import ./relay
+import ./returns
 import ./subscribers
 
 // Every attempt that this program makes carries exactly one recipient. package.stet rules out the
 // library's other ways to send mail.
 claim before mail.Session.send_raw(_, _, recipients, _, _) { recipients.size == 1 }
 
-// So that the courier's claims cover every attempt, only it sends, scores or moves a delivery on.
+// So that the courier's claims cover every attempt, only it sends. Only it and a report score
+// someone or move a delivery on.
 claim never uses relay.send except [courier.send]
 claim never uses courier.begin except [courier.run]
 claim never uses courier.send except [courier.run]
 claim never uses courier.save except [courier.run]
-claim never uses subscribers.save_standing except [courier.begin, courier.save]
-claim never uses deliveries.advance except [courier.begin, courier.save]
+
+claim never uses subscribers.save_standing except [
+  courier.begin,
+  courier.save,
+  returns.end_delivery,
+]
+
+claim never uses deliveries.advance except [courier.begin, courier.save, returns.end_delivery]
+claim never uses returns.end_delivery except [returns.take_in]
 
 // Only these write to the list's tables, so a new route can't go round them unnoticed.
 claim never uses Db.write except [
@@ -40,6 +49,7 @@ claim never uses Db.write except [
   deliveries.advance,
   deliveries.review,
   posts.hold,
+  returns.keep,
   moderation.decide,
   subscribers.subscribe,
   subscribers.unsubscribe,
@@ -53,6 +63,7 @@ fn add_routes(edit router: http.Router<Text>) {
   posts.add_routes(edit router)
   moderation.add_routes(edit router)
   deliveries.add_routes(edit router)
+  returns.add_routes(edit router)
   router.health("/healthz", () => true)
 }
 

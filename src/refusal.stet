@@ -14,6 +14,8 @@ const mailbox_codes: [Str] = [
   "5.4.4",   // There's no route to it.
 ]
 
+pub fn is_mailbox_code(status: Str) -> Bool { mailbox_codes.has(status) }
+
 pub fn Refusal.is_about_mailbox(self) -> Bool {
   // A status code decides by itself, and just these eight count.
   claim if status_code(@text) is some(status) {
@@ -35,7 +37,7 @@ pub fn Refusal.is_about_mailbox(self) -> Bool {
   }
 
   match status_code(@text) {
-    some(status) => mailbox_codes.has(status)
+    some(status) => is_mailbox_code(status)
     none => @answers_recipient and @code is 550 | 551 | 553
   }
 }

@@ -19,3 +19,10 @@ pub fn with_tag(bounce_address: smtp.Address, tag: Tag) -> smtp.Address? {
 pub fn has_room_for_tag(bounce_address: smtp.Address) -> Bool {
   with_tag(bounce_address, "0".repeat(tag_size)) is not none
 }
+
+// Returns what stands in the tag's place, in lower case, or "" if nothing does. A local part with
+// unusual dots is sent in quotes, and may come back so.
+pub fn tag_in(address: Str) -> Text {
+  local_part = address.cut_last('@').0.trim_suffix("\"")
+  (local_part.cut_last('+').1 else "").lower_ascii()
+}

@@ -61,12 +61,54 @@ pub fn standing_of(moderator: TestClient, subscriber: Str) -> Text {
   "{shown.text_at("status")} {shown.int_at("bounce_score")}"
 }
 
+// Subscribes Ann, Bob and Cy, and returns a moderator.
+pub fn start_list() -> TestClient {
+  mo = log_in()
+  for name in ["ann", "bob", "cy"] { _ = subscribe(mo, name) }
+  mo
+}
+
+pub fn standings(mo: TestClient) -> Text {
+  [1, 2, 3].map(id => standing_of(mo, "/subscribers/{id}")).join(", ")
+}
+
 pub fn mail_server() -> TestClient {
   as_user("mail server").with_header("authorization", "Bearer {inbound_token}")
 }
 
 pub fn hand_in(mail: Str) -> Reply {
   mail_server().with_header("content-type", "message/rfc822").post("/inbound", mail)
+}
+
+pub fn hand_back(to: Str, mail: Str) -> Reply {
+  mail_server()
+    .with_header("content-type", "message/rfc822")
+    .post("/returns?to={to.percent_encode()}", mail)
+}
+
+// Returns a report about Ann. More fields may follow the status.
+pub fn report_of(status: Str) -> Text {
+  """
+    From: MAILER-DAEMON@relay.example
+    Subject: Undelivered Mail Returned to Sender
+    Content-Type: multipart/report; report-type=delivery-status; boundary=rep
+
+    --rep
+    Content-Type: text/plain
+
+    Sorry.
+    --rep
+    Content-Type: message/delivery-status
+
+    Reporting-MTA: dns; relay.example
+
+    Final-Recipient: rfc822; ann@example.com
+    Action: failed
+    Status: {status}
+
+    --rep--
+
+    """
 }
 
 // Hands in a mail with this subject, and returns the post's path.

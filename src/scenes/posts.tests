@@ -51,7 +51,8 @@ test "a stranger can only log in, and the mail server can only hand in mail" {
     for (method, pattern) in served_routes() {
       if pattern == "/login" or pattern == "/healthz" { continue }
       path = fill_in_path(pattern, ["1"])[0]
-      wrong_caller = if pattern == "/inbound" { log_in() } else { mail_server() }
+      is_for_mail = method == "POST" and pattern is "/inbound" | "/returns"
+      wrong_caller = if is_for_mail { log_in() } else { mail_server() }
       expect anonymous().call(method, path, "").status() == 401
       expect wrong_caller.call(method, path, "").status() == 401
     }

@@ -3,11 +3,12 @@ import keys
 import sql
 import tasks
 import server/db { Schema }
-import server/scenarios { TestClient, becomes_true, consistently, kill, start, wait }
+import server/scenarios { becomes_true, consistently, kill, start, wait }
 import ../database
 import ./fake_relay { Behavior, FakeRelay, attempts_for }
 import ./helpers {
-  deliveries_become, log_in, publish, review, standing_of, subscribe, with_rows, with_server,
+  deliveries_become, log_in, publish, review, standing_of, standings, start_list, subscribe,
+  with_rows, with_server,
 }
 
 with scenarios, Keys, keys.KeyChecks = helpers.fake_keys(), FakeRelay = fake_relay.new()
@@ -16,19 +17,8 @@ const names: [Str] = ["ann", "bob", "cy"]
 const too_big: Str = "552 5.3.4 Message too big"
 const user_unknown: Str = "550 5.1.1 User unknown"
 
-// Subscribes Ann, Bob and Cy, and returns a moderator.
-fn start_list() -> TestClient {
-  mo = log_in()
-  for name in names { _ = subscribe(mo, name) }
-  mo
-}
-
 fn treat_all(behavior: Behavior) {
   for name in names { FakeRelay.treat(name, behavior) }
-}
-
-fn standings(mo: TestClient) -> Text {
-  [1, 2, 3].map(id => standing_of(mo, "/subscribers/{id}")).join(", ")
 }
 
 test "three posts that are too big cost nobody a point, and aren't tried again" {

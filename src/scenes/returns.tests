@@ -1,0 +1,202 @@
+// Mail that comes back to a copy's return address.
+import keys
+import server/scenarios { TestClient, becomes_true, consistently, kill, move_clock, start, wait }
+import ./fake_relay { FakeRelay, attempts_for }
+import ./helpers {
+  deliveries_become, delivery_statuses, hand_back, mail_server, publish, report_of, review,
+  standings, start_list, with_server,
+}
+
+with scenarios, Keys, keys.KeyChecks = helpers.fake_keys(), FakeRelay = fake_relay.new()
+
+// The envelope sender that the relay saw on one of someone's attempts.
+fn address_of(name: Str, attempt: Int = 0) -> Text { attempts_for(name)[attempt].sender }
+
+// Hands back a new mail, and returns its effect.
+fn effect_of(to: Str, mail: Str = report_of("5.1.1")) -> Text {
+  reply = hand_back(to, mail)
+  expect reply.status() == 201
+  reply.text_at("effect")
+}
+
+// Publishes posts one after another, so that they reach everyone in order.
+fn send_posts(mo: TestClient, count: Int) {
+  for _ in 0..count {
+    publish(mo, "Post {FakeRelay.transactions().size}")
+    wait(2s)
+  }
+}
+
+fn count_of(mo: TestClient, path: Str) -> Int { mo.get(path).int_at("items.size") }
+
+test "a report bounces its copy once, even after a restart, and is kept and not posted" {
+  with_server(() => {
+    mo = start_list()
+    send_posts(mo, 1)
+    kill()
+    start([])
+
+    first = hand_back(address_of("ann").upper_ascii(), report_of("5.1.1"))
+    expect first.status() == 201 and first.text_at("effect") == "bounced"
+    expect first.int_at("delivery_id") == 1 and first.is_time_near("received_at", 0s)
+    expect delivery_statuses() == "bounced accepted accepted"
+    expect mo.get("/deliveries/1").text_at("last_answer") == "5.1.1"
+    expect standings(mo) == "active 1, active 0, active 0"
+
+    again = hand_back(address_of("ann"), report_of("5.1.1"))
+    expect again.status() == 200 and again.body == first.body
+    expect effect_of(address_of("ann"), report_of("5.1.1").replace("Sorry.", "So sorry.")) == "none"
+    expect standings(mo) == "active 1, active 0, active 0"
+    expect review(mo, 1, each("resend", "confirm", "drop"), 1).status() == 409
+
+    expect count_of(mo, "/returns") == 2 and count_of(mo, "/posts") == 1
+    expect mo.get("/returns?effect=bounced&delivery_id=1").json_at("items") == "[{first.body}]"
+    expect count_of(mo, "/returns?effect=none") == 1 and count_of(mo, "/returns?delivery_id=2") == 0
+    expect mo.get("/returns/{first.int_at("id")}/message").body == report_of("5.1.1")
+    expect mo.get("/returns/99/message").status() == 404
+  })
+}
+
+test "three reports suspend a subscriber, whose waiting copy is then skipped" {
+  with_server(() => {
+    mo = start_list()
+    send_posts(mo, 3)
+    FakeRelay.treat("bob", :refuse_recipient("450 4.2.0 greylisted"))
+    send_posts(mo, 1)
+
+    for attempt, mail in [
+      report_of("5.1.1 (bad mailbox)"),
+      report_of("5.2.2").replace("Action: failed", "ACTION: Failed"),
+      report_of("5.0.0\nDiagnostic-Code: smtp; 550 5.1.1 User unknown"),
+    ] {
+      expect effect_of(address_of("bob", attempt), mail) == "bounced"
+    }
+
+    expect standings(mo) == "active 0, suspended 3, active 0"
+    expect mo.get("/deliveries/8").text_at("last_answer") == "5.1.1 smtp; 550 5.1.1 User unknown"
+    move_clock(5m)
+    expect deliveries_become("{"accepted bounced accepted ".repeat(3)}accepted skipped accepted")
+    expect attempts_for("bob").size == 4
+  })
+}
+
+test "any other failure is returned, which costs no point and is final" {
+  with_server(() => {
+    mo = start_list()
+    send_posts(mo, 4)
+    for attempt, status in [
+      "5.7.26",
+      "4.4.7",
+      "5.0.0\nDiagnostic-Code: smtp; 550 unknown user",
+      "5.7.1\nDiagnostic-Code: smtp; 550 5.1.1 User unknown",
+    ] {
+      expect effect_of(address_of("ann", attempt), report_of(status)) == "returned"
+      listed = mo.get("/deliveries?status=returned")
+      expect listed.int_at("items.size") == attempt + 1
+      expect listed.text_at("items.{attempt}.last_answer")
+        == status.replace("\nDiagnostic-Code:", "")
+      for decision in ["resend", "confirm", "drop"] {
+        expect review(mo, listed.int_at("items.{attempt}.id"), decision, 1).status() == 409
+      }
+    }
+
+    expect effect_of(address_of("ann")) == "none"
+    expect mo.get("/deliveries/1").text_at("last_answer") == "5.7.26"
+    expect standings(mo) == "active 0, active 0, active 0"
+    move_clock(96h)
+    expect consistently(5s, () => attempts_for("ann").size == 4)
+    expect delivery_statuses() == "returned accepted accepted ".repeat(4).trim()
+  })
+}
+
+test "a delay or a mail that isn't a report changes nothing, but a report that's cut short does" {
+  with_server(() => {
+    mo = start_list()
+    send_posts(mo, 1)
+    (to, before) = (address_of("ann"), mo.get("/deliveries/1").body)
+    expect effect_of(to, report_of("4.4.1").replace("failed", "delayed")) == "none"
+
+    forward = "Content-Type: multipart/mixed; boundary=f\n\n--f\nContent-Type: message/rfc822\n\n"
+    for mail in [
+      "From: ann@example.com\nSubject: Out of office\n\n550 5.1.1\n",
+      "From: ann@example.com\n{forward}{report_of("5.1.1")}--f--\n",
+      report_of("5.1.1").replace("Status: 5.1.1\n", ""),
+      "not a mail",
+      "",
+    ] {
+      expect effect_of(to, mail) == "unread"
+    }
+
+    expect mo.get("/deliveries/1").body == before and count_of(mo, "/posts") == 1
+    expect standings(mo) == "active 0, active 0, active 0"
+
+    post = "From: zoe@example.org\nContent-Type: multipart/mixed; boundary=b\n\n--b\n\nHello"
+    enclosed = "--rep\nContent-Type: message/rfc822\n\n{post}{each("\n--rep--", "")}"
+    expect effect_of(to, report_of("5.1.1").replace("--rep--", enclosed)) == "bounced"
+  })
+}
+
+test "only the tag picks the delivery" {
+  with_server(() => {
+    mo = start_list()
+    send_posts(mo, 1)
+    expect effect_of(address_of("ann"), report_of("5.1.1").replace("ann@", "bob@")) == "bounced"
+
+    to_cy = address_of("cy")
+    changed = "talk+{if to_cy[5] == '0' { "1" } else { "0" }}{to_cy[6..]}"
+    for to in ["talk@lists.example", changed] { expect effect_of(to) == "unmatched" }
+    unmatched = mo.get("/returns?effect=unmatched")
+    expect unmatched.int_at("items.size") == 2 and not unmatched.contains("delivery_id")
+    expect hand_back(changed, report_of("5.1.1")).status() == 200
+    expect effect_of("talk+\0é@lists.example", "not a mail") == "unmatched"
+
+    path = "/returns?to={to_cy.percent_encode()}"
+    expect mo.post(path, report_of("5.1.1")).status() == 401
+    expect mail_server().get("/returns").status() == 401
+    expect mail_server().post(each("/returns", "/returns?to="), report_of("5.1.1")).status() == 400
+    expect standings(mo) == "active 1, active 0, active 0" and count_of(mo, "/returns") == 4
+  })
+}
+
+test "a report settles a copy that's in review, confirmed or dropped" {
+  with_server(() => {
+    mo = start_list()
+    for name in ["ann", "bob", "cy"] { FakeRelay.treat(name, :hang_up_after_message) }
+    send_posts(mo, 1)
+    expect review(mo, 2, "confirm", 1).status() == 200 and review(mo, 3, "drop", 1).status() == 200
+
+    for name in ["ann", "bob"] { expect effect_of(address_of(name)) == "bounced" }
+    expect effect_of(address_of("cy"), report_of("5.7.1")) == "returned"
+    expect delivery_statuses() == "bounced bounced returned"
+    expect standings(mo) == "active 1, active 1, active 0"
+    expect count_of(mo, "/deliveries?status=in_review") == 0
+  })
+}
+
+test "a report waits for the relay's answer, and does nothing unless the relay took the copy" {
+  with_server(() => {
+    mo = start_list()
+    FakeRelay.treat("ann", :answer_late(10s, "250 queued"))
+    FakeRelay.treat("bob", :refuse_recipient("550 5.1.1 User unknown"))
+    FakeRelay.treat("cy", :refuse_recipient("450 4.2.0 greylisted"))
+    send_posts(mo, 1)
+    expect delivery_statuses() == "sending bounced waiting"
+    expect hand_back(address_of("ann"), each(report_of("5.1.1"), "not a mail")).status() == 409
+    expect count_of(mo, "/returns") == 0
+
+    expect deliveries_become("accepted bounced waiting")
+    expect effect_of(address_of("ann")) == "bounced"
+    for name in ["bob", "cy"] { expect effect_of(address_of(name)) == "none" }
+    expect delivery_statuses() == "bounced bounced waiting"
+    expect standings(mo) == "active 1, active 1, active 0"
+
+    // The report on Cy's copy is still a repeat during his next attempt, and after it.
+    FakeRelay.treat("cy", :answer_late(10s, "250 queued"))
+    move_clock(5m)
+    for status in ["sending", "accepted"] {
+      expect deliveries_become("bounced bounced {status}", 20s)
+      again = hand_back(address_of("cy"), report_of("5.1.1"))
+      expect again.status() == 200 and again.text_at("effect") == "none"
+    }
+  })
+}
