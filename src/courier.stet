@@ -39,7 +39,7 @@ fn begin(edit tx: Tx, delivery: Delivery, _was_cut_short: Bool) -> Envelope? {
   claim if succeeds and result is not none {
     delivery.progress.status is not :sending
       and last turn(_, _, _) returned :start
-      and deliveries.advance(_, delivery, :start) returned _
+      and deliveries.advance(_, delivery, :start, _) returned _
   }
 
   // The recipient is this delivery's subscriber, who isn't suspended, hasn't left and is below the
@@ -55,7 +55,7 @@ fn begin(edit tx: Tx, delivery: Delivery, _was_cut_short: Bool) -> Envelope? {
 
   // The sender is the bounce address, with the tag that's saved for this delivery.
   claim if succeeds and result is some(envelope) {
-    last deliveries.advance(_, delivery, :start) returned started
+    last deliveries.advance(_, delivery, :start, _) returned started
       and started.tag is some(tag)
       and any list_settings.get() returned list {
         return_address.with_tag(list.bounce_address, tag) == some(envelope.sender)
@@ -77,7 +77,7 @@ fn begin(edit tx: Tx, delivery: Delivery, _was_cut_short: Bool) -> Envelope? {
   }
 
   // An attempt that was cut short is saved as unknown, and any other delivery gets its turn.
-  claim before deliveries.advance(_, moved, event) {
+  claim before deliveries.advance(_, moved, event, _) {
     moved == delivery
       and (if delivery.progress.status is :sending {
         event is :end(:unknown)
@@ -89,7 +89,7 @@ fn begin(edit tx: Tx, delivery: Delivery, _was_cut_short: Bool) -> Envelope? {
   claim if succeeds { save_standing called and deliveries.advance returned _ }
 
   // Someone in good standing is never skipped.
-  claim before deliveries.advance(_, _, event) {
+  claim before deliveries.advance(_, _, event, _) {
     if event is :skip {
       last save_standing(_, _, saved) returned _ and saved.status is not :active
     }
@@ -97,7 +97,7 @@ fn begin(edit tx: Tx, delivery: Delivery, _was_cut_short: Bool) -> Envelope? {
 
   // An attempt that's saved as begun has something to send.
   claim if succeeds {
-    (result is not none) == deliveries.advance(_, _, :start) called
+    (result is not none) == deliveries.advance(_, _, :start, _) called
   }
 
   // An attempt began and its answer was never saved, as after a crash. The row itself says so,
@@ -113,7 +113,7 @@ fn begin(edit tx: Tx, delivery: Delivery, _was_cut_short: Bool) -> Envelope? {
   save_standing(edit tx, subscriber, subscriber.standing.held_to(threshold))
 
   event = turn(subscriber.standing, threshold, is_being_sent_to(edit tx, subscriber))
-  advanced = deliveries.advance(edit tx, delivery, event)
+  advanced = deliveries.advance(edit tx, delivery, event, subscriber)
   if event is not :start { return none }
 
   post = find_post(edit tx, delivery)
@@ -178,7 +178,7 @@ fn save(edit tx: Tx, found: Delivery?, answer: Answer) {
   }
 
   // The delivery is moved on by that same outcome.
-  claim before deliveries.advance(_, moved, event) {
+  claim before deliveries.advance(_, moved, event, _) {
     found == some(moved) and event == :end(answer.outcome)
   }
 
@@ -191,7 +191,7 @@ fn save(edit tx: Tx, found: Delivery?, answer: Answer) {
   subscriber = lock_subscriber(edit tx, delivery)
   threshold = list_settings.get().bounce_threshold
   save_standing(edit tx, subscriber, subscriber.standing.after(answer.outcome, threshold))
-  _ = deliveries.advance(edit tx, delivery, :end(answer.outcome))
+  _ = deliveries.advance(edit tx, delivery, :end(answer.outcome), subscriber)
   save_answer(edit tx, delivery, answer.detail)
 }
 

@@ -200,6 +200,8 @@ pub Migrations is db.Schema {
         ) - bounce_score
         """,
     ),
+
+    // This is replaced by `score_counts_the_bounces_v2`.
     db_rules.always(
       "score_counts_the_bounces",
       "subscriber",
@@ -337,5 +339,50 @@ pub Migrations is db.Schema {
     ),
     db_rules.drop("delivery_follows_its_steps_v2"),
     db_rules.drop("accepted_is_final"),
+
+    // A report adds no point if the subscriber was reinstated after the last attempt began. Counts
+    // show which came first, whatever the servers' clocks say.
+    db.step(
+      "add_forgiven_reports",
+      """
+        alter table delivery
+          add column reinstatements_seen bigint not null default 0,
+          add column is_forgiven boolean not null default false,
+          add constraint only_a_bounce_is_forgiven check (status = 'bounced' or not is_forgiven)
+        """,
+    ),
+
+    // A build from before tags doesn't note them, but no report can reach a copy that has no tag.
+    db_rules.on_update(
+      "attempt_notes_the_reinstatements",
+      "delivery",
+      """
+        new.reinstatements_seen = case
+          when old.status <> 'sending' and new.status = 'sending' and new.tag is not null
+            then (select reinstatements from subscriber where id = new.subscriber_id)
+          else old.reinstatements_seen end
+        """,
+    ),
+    db_rules.on_update(
+      "reinstatement_forgives_a_report",
+      "delivery",
+      """
+        new.is_forgiven = case
+          when old.status not in ('sending', 'bounced') and new.status = 'bounced'
+            then old.reinstatements_seen
+              < (select reinstatements from subscriber where id = new.subscriber_id)
+          else old.is_forgiven end
+        """,
+    ),
+    db_rules.always(
+      "score_counts_the_bounces_v2",
+      "subscriber",
+      """
+        bounce_score + forgiven_bounces = (
+          select count(*) from delivery
+          where subscriber_id = subscriber.id and is_bounce and not is_forgiven)
+        """,
+    ),
+    db_rules.drop("score_counts_the_bounces"),
   ]
 }

@@ -91,6 +91,13 @@ fn add_delivery(id: Int, status: Status) {
   }
 }
 
+fn reinstate_all() {
+  expect broken_rule([
+    "update subscriber set status = 'unsubscribed'",
+    "update subscriber set status = 'active', reinstatements = reinstatements + 1, reinstated_by = 'mo'",
+  ]) == ""
+}
+
 // The statuses that the proved rules can lead to from this one.
 fn next_statuses(status: Status) -> List<Status> {
   events: List<progress.Event> = [
@@ -200,12 +207,12 @@ test "a score rises by one with each bounced delivery, and in no other way" {
     defer: sql.Statement = "update delivery set status = 'waiting', deferrals = 1"
     refuse: sql.Statement = "update delivery set status = 'refused'"
 
-    each_breaks("score_counts_the_bounces", [add_point, bounce])
-    expect broken_rule([defer, add_point]) == "score_counts_the_bounces"
-    expect broken_rule([refuse, add_point]) == "score_counts_the_bounces"
+    each_breaks("score_counts_the_bounces_v2", [add_point, bounce])
+    expect broken_rule([defer, add_point]) == "score_counts_the_bounces_v2"
+    expect broken_rule([refuse, add_point]) == "score_counts_the_bounces_v2"
     expect broken_rule(["update delivery set is_bounce = true", add_point])
-      == "score_counts_the_bounces"
-    expect broken_rule([add_point, add_point, bounce]) == "score_counts_the_bounces"
+      == "score_counts_the_bounces_v2"
+    expect broken_rule([add_point, add_point, bounce]) == "score_counts_the_bounces_v2"
     expect broken_rule(["update subscriber set bounce_score = 1, forgiven_bounces = -1"])
       == "only_reinstating_forgives"
     expect broken_rule([
@@ -213,7 +220,7 @@ test "a score rises by one with each bounced delivery, and in no other way" {
     ]) == "subscriber_starts_clean"
 
     expect broken_rule([add_point, bounce]) == ""
-    expect broken_rule([add_point, bounce]) == "score_counts_the_bounces"
+    expect broken_rule([add_point, bounce]) == "score_counts_the_bounces_v2"
   })
 }
 
@@ -223,7 +230,7 @@ test "a score only falls, and a suspension only ends, when a moderator reinstate
     suspend: sql.Statement = "update subscriber set status = 'suspended'"
     expect broken_rule([suspend]) == ""
 
-    expect broken_rule(["update subscriber set bounce_score = 0"]) == "score_counts_the_bounces"
+    expect broken_rule(["update subscriber set bounce_score = 0"]) == "score_counts_the_bounces_v2"
     expect broken_rule(["update subscriber set bounce_score = 0, forgiven_bounces = 1"])
       == "only_reinstating_forgives"
     each_breaks("reinstating_needs_a_moderator", [
@@ -288,6 +295,43 @@ test "a report costs one point if it's a bounce, and none if it isn't" {
       "update delivery set status = {to}",
       "update subscriber set bounce_score = {points}",
       keep_report(1, to),
-    ]) == "score_counts_the_bounces"
+    ]) == "score_counts_the_bounces_v2"
+  })
+}
+
+test "a report is forgiven exactly when a reinstatement came after the attempt began" {
+  with_database(connection => with db.Pool = db.new_pool(), db.Db = connection {
+    add_delivery(1, :accepted)
+    forgive: sql.Statement = "update delivery set status = 'bounced', is_forgiven = true"
+    bounce: sql.Statement = "update delivery set status = 'bounced'"
+    add_point: sql.Statement = "update subscriber set bounce_score = 1"
+    expect broken_rule([forgive, keep_report(1, "bounced")]) == "reinstatement_forgives_a_report"
+
+    reinstate_all()
+    expect broken_rule([bounce, add_point, keep_report(1, "bounced")])
+      == "reinstatement_forgives_a_report"
+    expect broken_rule([forgive, add_point, keep_report(1, "bounced")])
+      == "score_counts_the_bounces_v2"
+    expect broken_rule([forgive, keep_report(1, "bounced")]) == ""
+    expect broken_rule(["update delivery set is_forgiven = false", add_point])
+      == "reinstatement_forgives_a_report"
+  })
+}
+
+test "an attempt notes the reinstatements so far, and the relay's own refusal isn't forgiven" {
+  with_database(connection => with db.Pool = db.new_pool(), db.Db = connection {
+    add_delivery(1, :waiting)
+    reinstate_all()
+    each_breaks("attempt_notes_the_reinstatements", [
+      "update delivery set status = 'sending', attempts = 1, tag = 'a'",
+      "update delivery set reinstatements_seen = 1",
+    ])
+    expect broken_rule([
+      "update delivery set status = 'sending', attempts = 1, tag = 'a', reinstatements_seen = 1",
+    ]) == ""
+
+    reinstate_all()
+    expect broken_rule(["update delivery set status = 'bounced', is_forgiven = true"])
+      == "reinstatement_forgives_a_report"
   })
 }

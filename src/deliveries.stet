@@ -19,16 +19,16 @@ pub fn add_routes(edit router: http.Router<Text>) {
   router.change("POST /deliveries/:id/review", review)
 }
 
-// `reviewed_by` and `reviewed_attempt` say who made the latest decision in review, and about which
-// attempt. A delivery gets its `tag` as its first attempt begins.
 pub data Delivery is Row {
   id: Int,
   post_id: Int,
   subscriber_id: Int,
   progress: Progress,
-  reviewed_by: Text?,
-  reviewed_attempt: Int?,
-  tag: Tag?,
+  reviewed_by: Text?,        // Who made the latest decision in review.
+  reviewed_attempt: Int?,    // The attempt that it was about.
+  tag: Tag?,                 // It gets one as its first attempt begins.
+  reinstatements_seen: Int,  // How many its subscriber had had when its last attempt began.
+  is_forgiven: Bool,         // It bounced by a report, and that added no point.
 }
 
 pub Delivery is tables.Shared {
@@ -44,16 +44,22 @@ pub fn add_all(edit tx: Tx, post_id: Int) {
     """)
 }
 
-// Saves what an event does to a delivery, which the caller has locked, and returns it as it then
-// is.
-pub fn advance(edit tx: Tx, delivery: Delivery, event: Event) -> Delivery {
+// Saves what an event does to a delivery, and returns it as it then is. The caller has locked both
+// it and its subscriber.
+pub fn advance(edit tx: Tx, delivery: Delivery, event: Event, subscriber: Subscriber) -> Delivery {
   // A moderator's decision has to come through `review`, which says whose it is.
   proved require event is not :review(_)
 
   // What's saved is what the rules make of that event, and nothing else changes.
   claim before Tx.save<Delivery, sql.Everyone, Delivery>(_, _, was, saved) {
     was == delivery
-      and saved == Delivery { ..delivery, progress: saved.progress, tag: saved.tag }
+      and saved == Delivery {
+        ..delivery,
+        progress: saved.progress,
+        tag: saved.tag,
+        reinstatements_seen: saved.reinstatements_seen,
+        is_forgiven: saved.is_forgiven,
+      }
       and follows(was, event, saved)
   }
 
@@ -65,8 +71,29 @@ pub fn advance(edit tx: Tx, delivery: Delivery, event: Event) -> Delivery {
   claim if succeeds and event is :start { result.tag is not none }
   claim if succeeds and delivery.tag is not none { result.tag == delivery.tag }
 
+  // A reported bounce is forgiven exactly when there's been a reinstatement since the last start.
+  claim if succeeds {
+    result.reinstatements_seen
+      == (if event is :start { subscriber.reinstatements } else { delivery.reinstatements_seen })
+  }
+
+  claim if succeeds {
+    result.is_forgiven
+      == (if event is :report(:mailbox) {
+        subscriber.reinstatements > delivery.reinstatements_seen
+      } else {
+        delivery.is_forgiven
+      })
+  }
+
   var next = delivery.after(event)
-  if event is :start and next.tag is none { next.tag = return_address.new_tag() }
+  if event is :start {
+    next.tag = delivery.tag else return_address.new_tag()
+    next.reinstatements_seen = subscriber.reinstatements
+  } else if event is :report(:mailbox) {
+    next.is_forgiven = subscriber.reinstatements > delivery.reinstatements_seen
+  }
+
   tx.save(Delivery.rows(), delivery, next)
   next
 }

@@ -103,8 +103,8 @@ fn effect_of(status: Status?, found: Report?) -> Effect {
 
 fn end_delivery(edit tx: Tx, delivery: Delivery, cause: Cause) {
   subscriber = lock_subscriber(edit tx, delivery)
-  _ = deliveries.advance(edit tx, delivery, :report(cause))
-  if cause is :mailbox {
+  ended = deliveries.advance(edit tx, delivery, :report(cause), subscriber)
+  if cause is :mailbox and not ended.is_forgiven {
     threshold = list_settings.get().bounce_threshold
     save_standing(edit tx, subscriber, subscriber.standing.after(:rejected, threshold))
   }

@@ -21,7 +21,7 @@ pub fn add_routes(edit router: http.Router<Text>) {
   router.change("POST /subscribers/:id/reinstate", reinstate)
 }
 
-pub data Subscriber is Row { id: Int, address: Text, standing: Standing }
+pub data Subscriber is Row { id: Int, address: Text, standing: Standing, reinstatements: Int }
 
 pub Subscriber is tables.Shared {
   name = "subscriber"

@@ -200,3 +200,44 @@ test "a report waits for the relay's answer, and does nothing unless the relay t
     }
   })
 }
+
+test "a report on a copy from before a reinstatement adds no point" {
+  with_server(() => {
+    mo = start_list()
+    send_posts(mo, 5)
+    for attempt in 0..4 { expect effect_of(address_of("cy", attempt)) == "bounced" }
+    expect standings(mo) == "active 0, active 0, suspended 4"
+
+    expect mo.post("/subscribers/3/reinstate", "").status() == 200
+    expect effect_of(address_of("cy", 4)) == "bounced"
+    expect delivery_statuses() == "accepted accepted bounced ".repeat(5).trim()
+    expect standings(mo) == "active 0, active 0, active 0"
+
+    send_posts(mo, 1)
+    expect effect_of(address_of("cy", 5)) == "bounced"
+    expect standings(mo) == "active 0, active 0, active 1"
+  })
+}
+
+test "what counts is when the last attempt began, and not the first one or the answer" {
+  with_server(() => {
+    mo = start_list()
+    FakeRelay.treat("ann", :answer_late(10s, "250 queued"))
+    FakeRelay.treat("bob", :refuse_recipient("450 4.2.0 greylisted"))
+    FakeRelay.treat("cy", :hang_up_after_message)
+    send_posts(mo, 1)
+    expect delivery_statuses() == "sending waiting in_review"
+    for id in 1..=3 {
+      expect mo.delete("/subscribers/{id}").status() == 204
+      expect mo.post("/subscribers/{id}/reinstate", "").status() == 200
+    }
+
+    expect review(mo, 3, "confirm", 1).status() == 200
+    expect deliveries_become("accepted waiting confirmed")
+    FakeRelay.treat("bob", :accept)
+    move_clock(5m)
+    expect deliveries_become("accepted accepted confirmed")
+    for name in ["ann", "bob", "cy"] { expect effect_of(address_of(name)) == "bounced" }
+    expect standings(mo) == "active 0, active 1, active 0"
+  })
+}
