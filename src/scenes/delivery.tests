@@ -1,19 +1,15 @@
 import keys
 import server/scenarios { consistently, kill, move_clock, run_command, start, wait }
-import server/test_db
 import ../message
 import ./fake_relay { FakeRelay, attempts_for }
 import ./helpers {
-  deliveries_become, hand_in, log_in, new_post, publish, standing_of, subscribe, with_server,
+  deliveries_become, hand_in, log_in, new_post, publish, standing_of, subscribe, tag_of,
+  with_server,
 }
 
 with scenarios, Keys, keys.KeyChecks = helpers.fake_keys(), FakeRelay = fake_relay.new()
 
 const no_such_user: Str = "550 5.1.1 no such user"
-
-fn tag_of(delivery: Int) -> Text {
-  test_db.rows("select tag from delivery order by id")[delivery - 1][0] else panic("it was tried")
-}
 
 test "only an approved post goes out, and each subscriber's copy goes by itself" {
   with_server(() => {

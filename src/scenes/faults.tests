@@ -6,8 +6,8 @@ import server/scenarios { becomes_true, kill, move_clock, send_sigterm, set_peer
 import server/test_db
 import ./fake_relay { FakeRelay, attempts_for }
 import ./helpers {
-  deliveries_become, delivery_statuses, log_in, new_post, publish, review, standing_of, subscribe,
-  with_server,
+  deliveries_become, delivery_statuses, hand_back, log_in, new_post, publish, report_of, review,
+  standing_of, subscribe, with_server,
 }
 
 with scenarios, Keys, keys.KeyChecks = helpers.fake_keys(), FakeRelay = fake_relay.new()
@@ -111,7 +111,7 @@ data Faults {
   replay: Text = "",
 }
 
-fn Faults.during(self, work: fn()) { simulate(@only, @except, @replay, work) }
+fn Faults.during<R>(self, work: fn() -> R) -> R { simulate(@only, @except, @replay, work) }
 
 // Every fault is in one of these, and each is small enough for --thorough to try all that it has.
 const fault_groups: List<Faults> = [
@@ -235,6 +235,29 @@ test "whichever one thing fails, a refused copy is resent once, and its refusals
     if faults.only.is_empty() {
       expect delivery_statuses() == "refused" and attempts_for("ann").size == 2
     }
+  })
+}
+
+test "whichever one thing fails, a report is kept and scored once, and its copy isn't sent again" {
+  set_time_limit(5m)
+  faults = each(fault_groups)
+  with_server(() => {
+    mo = log_in()
+    ann = subscribe(mo, "ann")
+    publish(mo, "Lunch")
+    expect deliveries_become("accepted")
+
+    to = attempts_for("ann")[0].sender
+    first = faults.during(() => hand_back(to, report_of("5.1.1")))
+
+    // The mail server may have had no answer, so it hands the mail in again.
+    again = hand_back(to, report_of("5.1.1"))
+    expect again.status() == 200 or (again.status() == 201 and first.end is not :status(200 | 201))
+    expect again.text_at("effect") == "bounced" and mo.get("/returns").int_at("items.size") == 1
+
+    finish_deliveries()
+    expect delivery_statuses() == "bounced" and standing_of(mo, ann) == "active 1"
+    expect attempts_for("ann").size == 1
   })
 }
 

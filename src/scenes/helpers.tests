@@ -135,3 +135,7 @@ pub fn delivery_statuses() -> Text {
 pub fn deliveries_become(statuses: Str, time: Duration = 10s) -> Bool {
   becomes_true(time, () => delivery_statuses() == statuses)
 }
+
+pub fn tag_of(delivery: Int) -> Text {
+  test_db.rows("select tag from delivery order by id")[delivery - 1][0] else panic("it was tried")
+}

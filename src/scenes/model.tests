@@ -3,12 +3,18 @@
 import keys
 import server/scenarios { TestClient, move_clock, start, wait }
 import ./fake_relay { Behavior, FakeRelay, attempts_for }
-import ./helpers { delivery_statuses, log_in, publish, review, standing_of, subscribe, with_server }
+import ./helpers {
+  delivery_statuses, hand_back, log_in, publish, report_of, review, tag_of, standing_of, subscribe,
+  with_server,
+}
 
 with scenarios, Keys, keys.KeyChecks = helpers.fake_keys(), FakeRelay = fake_relay.new()
 
 // What the relay does with any attempt that an action leads to.
 type Answer = accept | defer | reject | refuse | hang_up
+
+// What a report says.
+type Trouble = no_mailbox | spam | delay
 
 type Action =
   | publish(Answer)
@@ -16,6 +22,8 @@ type Action =
   | resend(Answer)
   | resend_refused(Answer)
   | confirm
+  | drop
+  | report(u8, Trouble)  // The number picks one of the deliveries.
   | unsubscribe
   | reinstate
 
@@ -27,6 +35,7 @@ data Model {
   score: Int = 0,
   attempts: Int = 0,
   deliveries: List<Text> = [],
+  tried_before_reinstatement: Set<Int> = Set(),
 }
 
 // Gives a delivery its turn, and returns its new status. The threshold is 2.
@@ -39,9 +48,30 @@ fn Model.attempt(edit self, answer: Answer) -> Text {
     :refuse => "refused"
     :hang_up => "in_review"
     :reject => {
-      @score += 1
-      if @score == 2 { @status = "suspended" }
+      @add_point()
       "bounced"
+    }
+  }
+}
+
+fn Model.add_point(edit self) {
+  @score += 1
+  if @score == 2 and @status == "active" { @status = "suspended" }
+}
+
+fn Model.retry(edit self, at: Int, answer: Answer) {
+  @deliveries[at] = @attempt(answer)
+  _ = @tried_before_reinstatement.swap_remove(at)
+}
+
+fn Model.report(edit self, at: Int, trouble: Trouble) {
+  if @deliveries[at] is not "accepted" | "in_review" | "confirmed" | "dropped" { return }
+  match trouble {
+    :delay => {}
+    :spam => @deliveries[at] = "returned"
+    :no_mailbox => {
+      @deliveries[at] = "bounced"
+      if not @tried_before_reinstatement.has(at) { @add_point() }
     }
   }
 }
@@ -51,15 +81,20 @@ fn Model.apply(edit self, action: Action) {
   match action {
     :publish(answer) => if @status == "active" { @deliveries.push(@attempt(answer)) }
     :let_days_pass(answer) => for at in 0..@deliveries.size {
-      if @deliveries[at] == "waiting" { @deliveries[at] = @attempt(answer) }
+      if @deliveries[at] == "waiting" { @retry(at, answer) }
     }
-    :resend(answer) => if in_review is some(at) { @deliveries[at] = @attempt(answer) }
-    :resend_refused(answer) => if @deliveries.find("refused") is some(at) {
-      @deliveries[at] = @attempt(answer)
-    }
+    :resend(answer) => if in_review is some(at) { @retry(at, answer) }
+    :resend_refused(answer) => if @deliveries.find("refused") is some(at) { @retry(at, answer) }
     :confirm => if in_review is some(at) { @deliveries[at] = "confirmed" }
+    :drop => if in_review is some(at) { @deliveries[at] = "dropped" }
+    :report(pick, trouble) => if not @deliveries.is_empty() {
+      @report(Int(pick) % @deliveries.size, trouble)
+    }
     :unsubscribe => @status = "unsubscribed"
-    :reinstate => if @status != "active" { self = Model { ..self, status: "active", score: 0 } }
+    :reinstate => if @status != "active" {
+      self = Model { ..self, status: "active", score: 0 }
+      for at in 0..@deliveries.size { @tried_before_reinstatement.add(at) }
+    }
   }
 }
 
@@ -69,6 +104,14 @@ table behavior_of(answer: Answer) -> Behavior {
   :reject  => :refuse_recipient("550 5.1.1 no such user")
   :refuse  => :refuse_recipient("550 5.7.1 spam")
   :hang_up => :hang_up_after_message
+}
+
+fn mail_about(trouble: Trouble) -> Text {
+  match trouble {
+    :no_mailbox => report_of("5.1.1")
+    :spam => report_of("5.7.1")
+    :delay => report_of("5.2.2").replace("failed", "delayed")
+  }
 }
 
 fn review_oldest(mo: TestClient, status: Str, decision: Str) {
@@ -98,6 +141,11 @@ fn check_history(actions: [Action]) {
         :resend(_) => review_oldest(mo, "in_review", "resend")
         :resend_refused(_) => review_oldest(mo, "refused", "resend")
         :confirm => review_oldest(mo, "in_review", "confirm")
+        :drop => review_oldest(mo, "in_review", "drop")
+        :report(pick, trouble) => if not model.deliveries.is_empty() {
+          to = "talk+{tag_of(Int(pick) % model.deliveries.size + 1)}@lists.example"
+          expect hand_back(to, "X-Step: {step}\n{mail_about(trouble)}").status() == 201
+        }
         :unsubscribe => expect mo.delete(ann).status() == 204
         :reinstate => {
           expected = if model.status == "active" { 409 } else { 200 }
@@ -153,5 +201,32 @@ test "refused copies are resent to a subscriber who stays, leaves and comes back
     :reinstate,
     :resend_refused(:hang_up),
     :resend_refused(:accept),
+  ])
+}
+
+test "reports come for copies in every state, before and after reinstatements" {
+  check_history([
+    :publish(:accept),
+    :publish(:hang_up),
+    :publish(:hang_up),
+    :publish(:refuse),
+    :publish(:defer),
+    :publish(:accept),
+    :report(0, :delay),
+    :report(3, :no_mailbox),
+    :report(4, :no_mailbox),
+    :unsubscribe,
+    :report(0, :no_mailbox),
+    :report(0, :no_mailbox),
+    :reinstate,
+    :drop,
+    :resend(:accept),
+    :report(1, :no_mailbox),
+    :report(2, :no_mailbox),
+    :report(5, :spam),
+    :resend_refused(:hang_up),
+    :report(3, :no_mailbox),
+    :let_days_pass(:accept),
+    :report(4, :no_mailbox),
   ])
 }

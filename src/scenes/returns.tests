@@ -1,10 +1,15 @@
 // Mail that comes back to a copy's return address.
 import keys
+import sql
+import tasks
+import server/db { Schema }
 import server/scenarios { TestClient, becomes_true, consistently, kill, move_clock, start, wait }
+import server/test_db
+import ../database
 import ./fake_relay { FakeRelay, attempts_for }
 import ./helpers {
-  deliveries_become, delivery_statuses, hand_back, mail_server, publish, report_of, review,
-  standings, start_list, with_server,
+  deliveries_become, delivery_statuses, hand_back, log_in, mail_server, publish, report_of, review,
+  standings, standing_of, start_list, with_rows, with_server,
 }
 
 with scenarios, Keys, keys.KeyChecks = helpers.fake_keys(), FakeRelay = fake_relay.new()
@@ -239,5 +244,102 @@ test "what counts is when the last attempt began, and not the first one or the a
     expect deliveries_become("accepted accepted confirmed")
     for name in ["ann", "bob", "cy"] { expect effect_of(address_of(name)) == "bounced" }
     expect standings(mo) == "active 0, active 1, active 0"
+  })
+}
+
+test "a mail that's handed in twice at once is kept once, whether or not its tag is known" {
+  with_server(() => {
+    mo = start_list()
+    send_posts(mo, 1)
+    (to, score) = each((address_of("ann"), 1), ("talk@lists.example", 0))
+    replies = simulate(only: [], () => tasks.map_index(2, _ => hand_back(to, report_of("5.1.1"))))
+    expect replies.map(reply => reply.status()).sorted() == [200, 201]
+    expect replies[0].body == replies[1].body and count_of(mo, "/returns") == 1
+    expect standings(mo) == "active {score}, active 0, active 0"
+  })
+}
+
+test "reports that come at once cost one point for each copy" {
+  with_server(() => {
+    mo = start_list()
+    send_posts(mo, 2)
+    effects = simulate(only: [], () => tasks.map_index(4, i => {
+      effect_of(address_of("ann", i / 2), report_of("5.1.1 ({i})"))
+    }))
+
+    expect effects.sorted() == ["bounced", "bounced", "none", "none"]
+    expect standings(mo) == "active 2, active 0, active 0"
+  })
+}
+
+test "a report that races with a resend either stops it or has no effect" {
+  with_server(() => {
+    mo = start_list()
+    FakeRelay.treat("ann", :hang_up_after_message)
+    send_posts(mo, 1)
+    FakeRelay.treat("ann", :refuse_recipient("550 5.1.1 User unknown"))
+    replies = simulate(only: [], () => tasks.map_index(2, i => {
+      if i == 0 {
+        review(mo, 1, "resend", 1)
+      } else {
+        hand_back(address_of("ann"), report_of("5.1.1"))
+      }
+    }))
+
+    is_stopped = replies[1].contains("bounced")
+    expect replies[0].status() == (if is_stopped { 409 } else { 200 })
+    wait(3s)
+    expect attempts_for("ann").size == (if is_stopped { 1 } else { 2 })
+    expect delivery_statuses() == "bounced accepted accepted"
+    expect standings(mo) == "active 1, active 0, active 0"
+  })
+}
+
+test "a report that races with a reinstatement leaves no point, whichever comes first" {
+  with_server(() => {
+    mo = start_list()
+    send_posts(mo, 1)
+    expect mo.delete("/subscribers/1").status() == 204
+    simulate(only: [], () => tasks.each_index(2, i => if i == 0 {
+      expect mo.post("/subscribers/1/reinstate", "").status() == 200
+    } else {
+      expect effect_of(address_of("ann")) == "bounced"
+    }))
+
+    expect standings(mo) == "active 0, active 0, active 0"
+  })
+}
+
+// A build from before tags had one of Ann's copies bounce, reinstated her, and tried two more.
+const earlier_rows: Sql = """
+  insert into st_member (id, name, stamp) values ('mo', 'mo', '1');
+  insert into subscriber (address) values ('ann@example.com');
+  insert into post (fingerprint, status, decided_by, sender_name, sender_address, subject, message)
+    select n, 'approved', 'mo', '', '', '', 'Hello' from generate_series(1, 3) n;
+  insert into delivery (post_id, subscriber_id) select id, 1 from post;
+  update delivery set status = 'sending', attempts = 1 where id = 1;
+  do $$ begin
+    update delivery set status = 'bounced', due_at = null where id = 1;
+    update subscriber set status = 'suspended', bounce_score = 1;
+  end $$;
+  update subscriber set status = 'active', bounce_score = 0, forgiven_bounces = 1,
+    reinstatements = 1, reinstated_by = 'mo';
+  update delivery set status = 'sending', attempts = 1 where id = 2;
+  update delivery set status = 'accepted', due_at = null where id = 2;
+  update delivery set status = 'sending', attempts = 1 where id = 3;
+  update delivery set status = 'waiting', deferrals = 1 where id = 3
+  """
+
+test "a delivery from before tags stays as it is, and gets one if it's tried again" {
+  with_rows([earlier_rows], database.Migrations.steps[..32], () => {
+    mo = log_in()
+    expect deliveries_become("bounced accepted accepted")
+    expect test_db.rows("select id from delivery where tag is not null") == [["3"]]
+    expect effect_of(each("talk@lists.example", "talk+@lists.example")) == "unmatched"
+    expect standing_of(mo, "/subscribers/1") == "active 0"
+
+    expect effect_of(address_of("ann")) == "bounced"
+    expect delivery_statuses() == "bounced accepted bounced"
+    expect standing_of(mo, "/subscribers/1") == "active 1"
   })
 }
