@@ -2,6 +2,7 @@
 # Runs two copies of the built server on one database, with a real SMTP relay beside them. It's given
 # the program's path in PROGRAM, some free ports from PORT, and an empty database in DATABASE_URL.
 import collections
+import concurrent.futures
 import http.client
 import json
 import os
@@ -10,14 +11,17 @@ import socketserver
 import subprocess
 import threading
 import time
+import urllib.parse
 
 PORT = int(os.environ["PORT"])
 RELAY_PORT = PORT + 2
 INBOUND_TOKEN = "the-mail-servers-token-for-tests"
 PASSWORD = "a password for tests"
 MAX_POST = 10 << 20
+MAX_RETURN = 12 << 20
 
 attempts = []  # Each is a list of recipients, and the size of the message if all of it arrived.
+return_addresses = collections.defaultdict(list)  # Each recipient's, in order of their attempts.
 
 
 class Relay(socketserver.StreamRequestHandler):
@@ -32,8 +36,12 @@ class Relay(socketserver.StreamRequestHandler):
         recipients = []
         self.reply("220 relay.example")
         for line in self.rfile:
-            if line.startswith(b"RCPT"):
+            if line.startswith(b"MAIL"):
+                sender = line.decode().split("<")[1].split(">")[0]
+                self.reply("250 ok")
+            elif line.startswith(b"RCPT"):
                 recipients.append(line.decode().split("<")[1].split(">")[0])
+                return_addresses[recipients[-1]].append(sender)
                 refusal = {"full": "452 4.2.2 full", "gone": "550 5.1.1 gone"}.get(recipients[-1][:4])
                 if refusal:
                     attempts.append((recipients, None))
@@ -81,13 +89,13 @@ def is_listening(port):
         return probe.connect_ex(("127.0.0.1", port)) == 0
 
 
-def call(method, path, body=None, token=None, status=200):
+def call(method, path, body=None, token=None, status=200, port=PORT):
     """Sends bytes as a mail and anything else as JSON. Returns the reply's JSON, or else its bytes."""
     is_mail = isinstance(body, bytes)
     headers = {"Content-Type": "message/rfc822" if is_mail else "application/json"}
     if token:
         headers["Authorization"] = f"Bearer {token}"
-    connection = http.client.HTTPConnection("127.0.0.1", PORT, timeout=60)
+    connection = http.client.HTTPConnection("127.0.0.1", port, timeout=60)
     connection.request(method, path, body if is_mail or body is None else json.dumps(body), headers)
     response = connection.getresponse()
     content = response.read()
@@ -98,6 +106,17 @@ def call(method, path, body=None, token=None, status=200):
 
 def hand_in(mail):
     return call("POST", "/inbound", b"From: zoe@example.org\n" + mail, INBOUND_TOKEN, 201)["id"]
+
+
+def hand_back(to, mail, status=201, port=PORT):
+    return call("POST", "/returns?to=" + urllib.parse.quote(to), mail, INBOUND_TOKEN, status, port)
+
+
+def report_of(status):
+    """Returns the start of a report, which ends with its first recipient's Status."""
+    return (b"Content-Type: multipart/report; boundary=rep\n\n--rep\nContent-Type: message/delivery-status\n\n"
+            b"Reporting-MTA: dns; relay.example\n\nFinal-Recipient: rfc822; ann@example.com\n"
+            b"Action: failed\nStatus: " + status + b"\n")
 
 
 def list_all(path, token):
@@ -140,6 +159,33 @@ def test_largest_posts(token):
     assert len(json.dumps(call("GET", "/posts", token=token))) < 10_000
 
 
+def test_largest_returns(token):
+    """Each of the largest posts comes back."""
+    report = report_of(b"5.7.1")
+    enclosing = report + b"\n--rep\nContent-Type: message/rfc822\n\n"
+    mails = [
+        (enclosing + b"Content-Type: message/rfc822\n\n" * 200, b"x" * 75 + b"\n"),
+        (enclosing + b"Content-Type: multipart/mixed; boundary=b\n\n", b"--b\n\n"),
+        (report, b"--rep\n\n"),
+        (report, b"a:\n"),
+        (report, b"stray line\n"),
+        (report + b"Diagnostic-Code: smtp; ", b"\x00\x80"),
+        (report_of(b"5.0.0") + b"Diagnostic-Code: smtp; 550 ", b"."),
+    ]
+    for to, (begin, filler) in zip(return_addresses["first@example.com"], mails, strict=True):
+        mail = (begin + filler * (MAX_RETURN // len(filler)))[:MAX_RETURN]
+        kept = hand_back(to, mail)
+        assert kept["effect"] == "returned" and hand_back(to, mail, 200) == kept, kept
+        assert call("GET", f"/returns/{kept['id']}/message", token=token) == mail
+
+    for filler in [b"\n", b"\xff", b"a:\n"]:
+        assert hand_back(to, filler * (MAX_RETURN // len(filler)))["effect"] == "unread"
+    hand_back(to, b"x" * (MAX_RETURN + 1), 413)
+
+    # A subscriber's huge reports mustn't swamp the moderators' list.
+    assert len(json.dumps(call("GET", "/deliveries?status=returned", token=token))) < 10_000
+
+
 def test_hundreds_of_subscribers(token):
     for kind, count in [("fine", 469), ("full", 10), ("gone", 10), ("flaky", 10)]:
         for number in range(count):
@@ -178,14 +224,28 @@ def test_posts_that_are_refused(token):
     assert len(set(copies)) == len(copies) == 470
 
 
+def test_hundreds_of_reports(token):
+    """Two reports on one copy for each of 469 subscribers come at once, one to each server."""
+    addresses = [return_addresses[f"fine{number}@example.com"][0] for number in range(469)]
+    assert len(set(addresses)) == 469
+    with concurrent.futures.ThreadPoolExecutor(8) as pool:
+        replies = [pool.submit(hand_back, to, report_of(status), port=port)
+                   for to in addresses for status, port in [(b"5.1.1", PORT), (b"5.2.2", PORT + 1)]]
+    assert collections.Counter(reply.result()["effect"] for reply in replies) == {"bounced": 469, "none": 469}
+    assert len(list_all("/returns?effect=bounced", token)) == 469
+    assert [each["bounce_score"] for each in list_all("/subscribers?status=suspended", token)] == [1] * 479
+
+
 threading.Thread(target=RelayServer(("127.0.0.1", RELAY_PORT), Relay).serve_forever, daemon=True).start()
 servers = [start(PORT), start(PORT + 1)]
 try:
     wait_until(lambda: is_listening(PORT) and is_listening(PORT + 1))
     session = call("POST", "/login", {"name": "admin", "password": PASSWORD})["token"]
     test_largest_posts(session)
+    test_largest_returns(session)
     test_hundreds_of_subscribers(session)
     test_posts_that_are_refused(session)
+    test_hundreds_of_reports(session)
 finally:
     for server in servers:
         server.kill()
