@@ -279,22 +279,34 @@ pub Migrations is db.Schema {
     ),
 
     // By these two, the report and the step that it leads to are saved together or not at all.
-    db_rules.on_update(
+    // They're triggers of our own, since db_rules would check a subquery at every step of every
+    // delivery, and such rules halved the speed of sending. 23R01 is its code for a broken rule.
+    db.step(
       "coming_back_needs_a_report",
-      "delivery",
       """
-        case when old.status not in ('sending', new.status) and new.status in ('bounced', 'returned')
-          then exists (
-            select 1 from returned_mail where delivery_id = new.id and effect = new.status)
-          else true end
+        create function coming_back_needs_a_report() returns trigger language plpgsql as $$ begin
+          if exists (select 1 from returned_mail where delivery_id = new.id and effect = new.status)
+            then return null; end if;
+          raise 'it would break the rule %', tg_name using errcode = '23R01', constraint = tg_name;
+        end $$;
+        create constraint trigger coming_back_needs_a_report
+          after update of status on delivery initially deferred for each row
+          when (old.status not in ('sending', new.status) and new.status in ('bounced', 'returned'))
+          execute function coming_back_needs_a_report()
         """,
     ),
-    db_rules.on_insert(
+    db.step(
       "report_has_its_effect",
-      "returned_mail",
       """
-        new.effect not in ('bounced', 'returned')
-        or exists (select 1 from delivery where id = new.delivery_id and status = new.effect)
+        create function report_has_its_effect() returns trigger language plpgsql as $$ begin
+          if exists (select 1 from delivery where id = new.delivery_id and status = new.effect)
+            then return null; end if;
+          raise 'it would break the rule %', tg_name using errcode = '23R01', constraint = tg_name;
+        end $$;
+        create constraint trigger report_has_its_effect
+          after insert on returned_mail initially deferred for each row
+          when (new.effect in ('bounced', 'returned'))
+          execute function report_has_its_effect()
         """,
     ),
     db_rules.on_update("returned_mail_is_final", "returned_mail", "false"),
@@ -352,26 +364,38 @@ pub Migrations is db.Schema {
         """,
     ),
 
-    // A build from before tags doesn't note them, but no report can reach a copy that has no tag.
-    db_rules.on_update(
+    // These two are triggers for speed as well. A build from before tags doesn't note the count,
+    // but no report can reach a copy that has no tag.
+    db.step(
       "attempt_notes_the_reinstatements",
-      "delivery",
       """
-        new.reinstatements_seen = case
-          when old.status <> 'sending' and new.status = 'sending' and new.tag is not null
-            then (select reinstatements from subscriber where id = new.subscriber_id)
-          else old.reinstatements_seen end
+        create function attempt_notes_the_reinstatements() returns trigger language plpgsql as $$ begin
+          if old.status <> 'sending' and new.status = 'sending' and new.reinstatements_seen
+              = (select reinstatements from subscriber where id = new.subscriber_id)
+            then return null; end if;
+          raise 'it would break the rule %', tg_name using errcode = '23R01', constraint = tg_name;
+        end $$;
+        create constraint trigger attempt_notes_the_reinstatements
+          after update of status, reinstatements_seen on delivery for each row
+          when (new.reinstatements_seen <> old.reinstatements_seen
+            or (old.status <> 'sending' and new.status = 'sending' and new.tag is not null))
+          execute function attempt_notes_the_reinstatements()
         """,
     ),
-    db_rules.on_update(
+    db.step(
       "reinstatement_forgives_a_report",
-      "delivery",
       """
-        new.is_forgiven = case
-          when old.status not in ('sending', 'bounced') and new.status = 'bounced'
-            then old.reinstatements_seen
-              < (select reinstatements from subscriber where id = new.subscriber_id)
-          else old.is_forgiven end
+        create function reinstatement_forgives_a_report() returns trigger language plpgsql as $$ begin
+          if old.status not in ('sending', 'bounced') and new.is_forgiven = (old.reinstatements_seen
+              < (select reinstatements from subscriber where id = new.subscriber_id))
+            then return null; end if;
+          raise 'it would break the rule %', tg_name using errcode = '23R01', constraint = tg_name;
+        end $$;
+        create constraint trigger reinstatement_forgives_a_report
+          after update of status, is_forgiven on delivery for each row
+          when (new.is_forgiven <> old.is_forgiven
+            or (old.status not in ('sending', 'bounced') and new.status = 'bounced'))
+          execute function reinstatement_forgives_a_report()
         """,
     ),
     db_rules.always(
