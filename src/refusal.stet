@@ -45,8 +45,7 @@ pub fn Refusal.is_about_mailbox(self) -> Bool {
 // Returns the first word of the first line, if it's three numbers joined by dots.
 pub fn status_code(text: Str) -> Str? {
   word = try text.cut('\n').0.words().first()
-  numbers = word.split('.').list()
-  if numbers.size == 3 and numbers.all(is_number) { word } else { none }
+  if word.split('.').count() == 3 and word.split('.').all(is_number) { word } else { none }
 }
 
 fn is_number(text: Str) -> Bool {

@@ -9,8 +9,7 @@ pub data Report { has_failed: Bool, status: Text, diagnostic: Text? }
 
 // Returns none if the mail isn't a report.
 pub fn read(incoming: [u8]) -> Report? {
-  // The enclosed copy isn't opened, and it doesn't matter if the mail is damaged or cut short
-  // there.
+  // The enclosed copy isn't opened, and damage to it doesn't matter.
   (mail, _) = mime.parse(incoming, mime.Limits { max_depth: 1 })
   if mail.headers.content_type() != "multipart/report" { return none }
 
@@ -43,10 +42,9 @@ fn first_recipient(fields: [u8]) -> mime.Headers? {
 }
 
 fn first_group(lines: [u8]) -> (mime.Headers, [u8]?) {
-  (group, rest) = lines[lines.skip(0, "\n")..].cut_bytes("\n\n")
+  (group, rest) = lines.trim_start().cut_bytes("\n\n")
 
-  // With an empty line at its end, a value that was wrapped without an indent doesn't end the
-  // group.
+  // Without the empty line, a value that was wrapped with no indent would end the group early.
   (mime.Headers.parse(concat([group, "\n\n"])), rest)
 }
 

@@ -34,6 +34,8 @@ test "the first recipient decides, however the groups are laid out" {
   start = each(
     "{about_message}\n{about_ann}",
     "\n\n{about_message}\n\n\n{about_ann}",
+    "{about_message}\n \n{about_ann}",
+    "{about_message} \n{about_ann}",
     "{about_message}\n",
     "{about_message}{about_ann}",
     about_ann,
