@@ -86,6 +86,11 @@ fn begin(edit tx: Tx, delivery: Delivery, _was_cut_short: Bool) -> Envelope? {
       })
   }
 
+  // The reinstatements that an attempt notes are those of its own subscriber.
+  claim before deliveries.advance(_, _, _, subscriber) {
+    last lock_subscriber(_, delivery) returned subscriber
+  }
+
   claim if succeeds { save_standing called and deliveries.advance returned _ }
 
   // Someone in good standing is never skipped.

@@ -41,6 +41,10 @@ claim never uses subscribers.save_standing except [
 claim never uses deliveries.advance except [courier.begin, courier.save, returns.end_delivery]
 claim never uses returns.end_delivery except [returns.take_in]
 
+// Only /inbound makes a post, so returned mail never becomes one.
+claim never uses posts.hold except [posts.receive]
+claim never uses posts.receive except [posts.add_routes]
+
 // Only these write to the list's tables, so a new route can't go round them unnoticed.
 claim never uses Db.write except [
   subscribers.save_standing,

@@ -18,7 +18,7 @@ import ./progress { Cause, Status }
 import ./refusal
 import ./report { Report }
 import ./return_address { Tag }
-import ./subscribers { save_standing }
+import ./subscribers { is_status_due, save_standing }
 
 const max_mail_bytes = 12 << 20
 
@@ -68,6 +68,27 @@ fn fingerprint_of(tag: Str, bytes: [u8]) -> Text {
 
 // A mail server that misses our reply sends the mail again. It then gets the same answer, with 200.
 fn take_in(edit tx: Tx, incoming: Incoming) -> (u16, ReturnedMail) {
+  // A mail is kept with the effect that it has on its tag's delivery, and never during an attempt.
+  claim before keep(_, _, delivery_id, effect) {
+    last lock_delivery(_, incoming.tag) returned locked
+      and delivery_id == locked?.id
+      and effect == effect_of(locked?.progress.status, incoming.report)
+      and locked?.progress.status != some(Status.sending)
+  }
+
+  // Only that delivery is ended, by a mail that's newly kept, and as its effect says.
+  claim before end_delivery(_, ended, cause) {
+    last lock_delivery(_, incoming.tag) returned some(ended)
+      and last keep(_, _, _, effect) returned some(_)
+      and effect == (if cause is :mailbox { Effect.bounced } else { :returned })
+  }
+
+  // That happens once for each such mail.
+  claim end_delivery.calls.size <= 1
+  claim after keep(_, _, _, effect) returned some(_) {
+    if succeeds and effect is :bounced | :returned { end_delivery returned _ }
+  }
+
   found = lock_delivery(edit tx, incoming.tag)
   if find_earlier(edit tx, incoming) is some(earlier) { return (200, earlier) }
 
@@ -94,6 +115,29 @@ fn take_in(edit tx: Tx, incoming: Incoming) -> (u16, ReturnedMail) {
 
 // `status` is that of the delivery which has the mail's tag, if any has.
 fn effect_of(status: Status?, found: Report?) -> Effect {
+  claim (result is :unmatched) == (status is none)
+  claim (result is :unread) == (status is not none and found is none)
+
+  // Just a report of failure ends a delivery, and only one that the relay may have taken.
+  claim (result is :bounced | :returned)
+    == (status is some(:accepted | :in_review | :confirmed | :dropped)
+      and found is some(said)
+      and said.has_failed)
+
+  // Just these eight codes make it a bounce.
+  claim if result is :bounced | :returned and found is some(said) {
+    (result is :bounced)
+      == (said.status is "5.1.1" | "5.1.2" | "5.1.3" | "5.1.6" | "5.1.10" | "5.2.1" | "5.2.2"
+        | "5.4.4")
+  }
+
+  // I'm never blamed for passing trouble, for a policy, or twice for one copy.
+  claim if result is :bounced and found is some(said) {
+    said.status.starts_with("5.")
+      and not said.status.starts_with("5.7.")
+      and status is not some(:bounced | :returned)
+  }
+
   delivery_status = status else return :unmatched
   said = found else return :unread
   if not said.has_failed { return :ignored }
@@ -102,6 +146,31 @@ fn effect_of(status: Status?, found: Report?) -> Effect {
 }
 
 fn end_delivery(edit tx: Tx, delivery: Delivery, cause: Cause) {
+  claim before deliveries.advance(_, moved, event, subscriber) {
+    moved == delivery
+      and event == :report(cause)
+      and last lock_subscriber(_, delivery) returned subscriber
+  }
+
+  // Its own subscriber gets one point, along with any suspension that it leads to.
+  claim before save_standing(_, was, saved) {
+    last lock_subscriber(_, delivery) returned was
+      and saved.bounce_score == was.standing.bounce_score + 1
+      and is_status_due(was.standing, saved)
+  }
+
+  // That's exactly when it's about their mailbox, and they weren't reinstated after its last start.
+  claim if succeeds {
+    deliveries.advance returned _
+      and last lock_subscriber(_, delivery) returned locked
+      and save_standing.calls.size
+        == (if cause is :mailbox and locked.reinstatements <= delivery.reinstatements_seen {
+          1
+        } else {
+          0
+        })
+  }
+
   subscriber = lock_subscriber(edit tx, delivery)
   ended = deliveries.advance(edit tx, delivery, :report(cause), subscriber)
   if cause is :mailbox and not ended.is_forgiven {
