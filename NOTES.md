@@ -30,12 +30,12 @@ None.
 - A relay that's down uses up a try, as any deferral does. Any resend has a fresh set of tries.
 - A moderator may resend a delivery whose outcome is unknown. If the first copy did arrive, the subscriber then has two, with the same Message-ID.
 - The mail library drops empty lines at the start of a reply. So `550-` followed by `550 5.7.1 Blocked` is read by its second line, and isn't scored, while `554-` followed by `554 5.1.1 Unknown` is.
-- Each copy's envelope sender is the bounce address with its delivery's own tag, which is the same on every attempt. A report to that address can make the delivery `bounced` or `returned`, and both are final.
-- A report adds no point if its subscriber was reinstated after that delivery's last attempt began.
+- A copy that was sent before there were tags has no return address, so a report on it is `unmatched`, or is held as a post if it's handed to `/inbound`. A build from before tags still sends without them, and can't show a returned delivery, so stop any that's running when you upgrade.
 - A returned mail that's been kept gets 200 when it's handed in again, even while its delivery is `sending`. All addresses that have no tag count as one for that, and an empty `to` gets 400.
 - A report's first recipient is its second group of fields, or its first if that names a recipient. An empty Action or Status is a missing one.
 - After a report, `last_answer` shows the first 1,000 bytes of its status and Diagnostic-Code, with control characters as spaces.
 - A report that comes while a moderator's resend is waiting has no effect, so the resend goes ahead.
 - Deliveries, scores and suspensions from before the status `refused` stay as they were saved, whatever the relay had said. A build from before it still scores every permanent refusal, and can't show a refused delivery, so stop any that's running when you upgrade.
+- Returned mail is kept for good, though an operator may delete any whose effect isn't `bounced` or `returned`.
 - An operator can't delete a delivery or adjust a score by hand in SQL, since the database refuses it. For the same reason, a build from before the migration `add_reviewed_attempt` still delivers posts, but its reviews and reinstatements get 500.
 - If the server dies during an attempt, or loses its database for more than a few seconds, that delivery goes to review, even if the message hadn't been handed over yet.

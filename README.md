@@ -10,7 +10,7 @@ An HTTP service on Postgres that runs one moderated mailing list. It holds each 
 | refuses it for good for any other reason | `refused`, until a moderator resends it | |
 | may have it, but never answers | `in_review`, until a moderator decides | |
 
-A delivery is `sending` during an attempt, and `skipped` if its subscriber is no longer active when its turn comes. NOTES.md has the finer rules.
+A delivery is `sending` during an attempt, and `skipped` if its subscriber is no longer active when its turn comes. A report that comes back by mail can later make it `bounced` or `returned`. NOTES.md has the finer rules.
 
 ## Which refusals count
 
@@ -23,6 +23,22 @@ A permanent refusal only adds to a score if its codes say that it's about that s
 **Nothing is guessed from a reply's words,** so a relay that gives no status codes can still get everyone scored, with `550 relay not permitted`.
 
 `GET /deliveries?status=refused` lists the refusals that didn't count. Once their cause is mended, resend each by the review route. Some 5xx replies are deferrals and not refusals: those that come before the recipient is named, and those that the mail library takes for passing trouble, such as `530 5.7.0` or `550 5.4.5`.
+
+## Mail that comes back
+
+Most relays accept every copy, and mail a report later if it fails. So each copy's envelope sender is the bounce address with its delivery's own random tag, as in `talk+TAG@lists.example`. Your mail server hands whatever comes to such an address to `POST /returns?to=ADDRESS`. The tag alone picks the delivery. The mail is kept, with the first of these effects that fits:
+
+| `effect` | When | What changes |
+|-|-|-|
+| `unmatched` | No delivery has that tag | Nothing |
+| `unread` | It isn't a report | Nothing |
+| `none` | Its Action isn't `failed`, or the delivery isn't `accepted`, `in_review`, `confirmed` or `dropped` | Nothing |
+| `bounced` | Its Status is one of the eight codes above | The delivery is `bounced`. Its subscriber gets a point, unless they were reinstated after its last attempt began |
+| `returned` | It's any other failure | The delivery is `returned` |
+
+Both statuses are final, and the delivery's `last_answer` then gives the report's status and any Diagnostic-Code. While a delivery is `sending`, mail for it gets 409 and isn't kept. The same bytes to the same tag again get 200 with the first answer.
+
+**Only standard reports count.** That's a `multipart/report` with a `message/delivery-status` part directly inside, whose first recipient has an `Action` and a `Status`. If the Status is 5.0.0, the status code of a reply in an `smtp` Diagnostic-Code replaces it. A bounce in plain words is `unread`, whatever it says, so look through `GET /returns?effect=unread` now and then.
 
 ## Running it
 
@@ -37,7 +53,7 @@ Build it with `stet build`, which writes tmp/main. It needs Postgres 14 or later
 | `SMTP_LOGIN` | user:password@HOST, if the relay needs it |
 | `ADMIN_NAME`, `ADMIN_PASSWORD` | The first moderator, who adds the others |
 | `BOUNCE_THRESHOLD` | The score that suspends a subscriber. The default is 3 |
-| `BOUNCE_ADDRESS` | Each copy's envelope sender. The default is the list's address |
+| `BOUNCE_ADDRESS` | Each copy's envelope sender, before its tag is added. The default is the list's address. To leave room for the tag, it can have up to 31 bytes before its @ and 221 in all, or the server won't start |
 | `HOST`, `PORT`, `HOSTS` | Where it listens (127.0.0.1:8080), and the names that it answers to |
 
 To try it on a development database, with each copy logged instead of sent:
@@ -59,9 +75,29 @@ Then, in another shell:
 
 In production, have your mail server pipe the list's mail to `/inbound` in the same way. It should bounce the mail after a 413 or a 422, and try again after any other failure.
 
+Mail to the bounce address with a `+` and a tag has to go to `/returns` instead, or it would be held as a post. Pass the address that it was sent to, URL-encoded, and try again after any failure but a 413. With Postfix, for example:
+
+    # main.cf
+    recipient_delimiter = +
+    transport_maps = regexp:/etc/postfix/list_returns
+    list-returns_destination_recipient_limit = 1
+
+    # /etc/postfix/list_returns
+    /^talk\+.*@lists\.example$/  list-returns:
+
+    # master.cf
+    list-returns unix - n n - - pipe user=list argv=/usr/local/bin/list-return ${recipient}
+
+That runs this script, which needs curl 7.87 or later. /etc/list/authorization holds the line `Authorization: Bearer [REDACTED]`.
+
+    #!/bin/sh
+    status=$(curl -s -o /dev/null -w '%{http_code}' 127.0.0.1:8080/returns --url-query "to=$1" \
+      --data-binary @- -H 'Content-Type: message/rfc822' -H @/etc/list/authorization)
+    case $status in 200 | 201) exit 0 ;; 413) exit 65 ;; *) exit 75 ;; esac
+
 ## Routes
 
-`/inbound` takes the mail server's token, `/login` and `/healthz` are public, and the rest take a moderator's token. The lists of posts, subscribers and deliveries come in pages of up to 100: pass a page's `next` as `?after=`.
+`POST /inbound` and `POST /returns` take the mail server's token, `/login` and `/healthz` are public, and the rest take a moderator's token. The lists of posts, subscribers, deliveries and returned mail come in pages of up to 100: pass a page's `next` as `?after=`.
 
 | Route | |
 |-|-|
@@ -72,8 +108,10 @@ In production, have your mail server pipe the list's mail to `/inbound` in the s
 | `POST /subscribers` | Adds `{"address"}` |
 | `GET /subscribers?status=&address=`, `GET /subscribers/:id` | Their scores and statuses: `active`, `suspended` or `unsubscribed` |
 | `DELETE /subscribers/:id`, `POST /subscribers/:id/reinstate` | Unsubscribes someone, or makes them active again with a score of 0 |
-| `GET /deliveries?status=&post_id=&subscriber_id=`, `GET /deliveries/:id` | Deliveries, with the relay's last answer. `?status=in_review` is the review queue |
+| `GET /deliveries?status=&post_id=&subscriber_id=`, `GET /deliveries/:id` | Deliveries, with the relay's last answer or the report's. `?status=in_review` is the review queue |
 | `POST /deliveries/:id/review` | Takes `{"decision", "attempts"}`. The decision is `confirm` (it arrived), `drop` or `resend`, and `attempts` is the count that the delivery shows. One that's `refused` or `given_up` only takes `resend` |
+| `POST /returns?to=` | Keeps the raw mail in the body, of up to 12 MiB. Answers with its `id`, `received_at`, `effect` and any `delivery_id` |
+| `GET /returns?effect=&delivery_id=`, `GET /returns/:id/message` | Lists returned mail, or downloads one as it came in |
 | `POST /login`, `POST /logout`, `POST /password` | Take `{"name", "password"}`, nothing, and `{"old_password", "new_password"}` |
 | `GET /moderators`, `POST /moderators`, `DELETE /moderators/:id` | Lists them. An admin also adds `{"name", "password"}`, or disables one |
 
@@ -81,29 +119,33 @@ In production, have your mail server pipe the list's mail to `/inbound` in the s
 
 **Proved:**
 - Every attempt carries exactly one recipient.
-- The copy that the courier prepares is addressed to that delivery's subscriber, and holds that delivery's post. The mail library is handed that recipient and that message, at most once for each attempt.
+- The copy that the courier prepares is addressed to that delivery's subscriber, and holds that delivery's post. Its sender is made from the bounce address and the tag that's saved for that delivery, which a later attempt doesn't change. The mail library is handed that sender, that recipient and that message, at most once for each attempt.
 - An attempt only starts for a subscriber who was read as active and below the threshold, and a delivery is only skipped if its subscriber isn't.
 - A permanent refusal is a bounce exactly when the rule above says so, given its status code and what it answers. Finding the status code in the reply's text, and telling from the mail library's receipt what it answers, are only tested.
 - The score that's saved with an answer is one higher after a bounce, and otherwise unchanged. The one that's saved as an attempt begins is unchanged.
 - Both times, an active subscriber is saved as suspended exactly when that score has reached the threshold, and anyone else keeps their status.
-- The status that the courier or a review saves for a delivery follows these rules. An accepted or confirmed one is final. An unknown outcome, or an attempt that was cut short, goes to review. Only a moderator's decision takes it out, and it's saved as they decided, in their name. A refused one stays so until a moderator resends it. Only a deferral or a moderator's resend leads to another attempt. The gaps grow, and the tries run out.
-- Only the functions that src/main.stet lists write to the list's tables, and only the courier sends mail.
+- A returned mail is kept with the effect that the table above gives, given what was read from it and the delivery that was found for its tag. Only a newly kept one whose effect is `bounced` or `returned` moves a delivery on, and only that delivery. Reading the report, writing a tag into an address and finding the delivery by it are only tested.
+- A report adds one point, for that delivery's subscriber and with any suspension, exactly when it's a bounce and they've had no more reinstatements than were noted as its last attempt began.
+- The status that the courier, a review or a report saves for a delivery follows these rules. An accepted, confirmed or dropped one can only become bounced or returned, by a report, and those two are final. An unknown outcome, or an attempt that was cut short, goes to review. Only a report or a moderator's decision takes it out, and a decision is saved as they made it, in their name. A refused one stays so until a moderator resends it. Only a deferral or a moderator's resend leads to another attempt. The gaps grow, and the tries run out.
+- Only the functions that src/main.stet lists write to the list's tables, only the courier sends mail, and only the handler of `/inbound` calls the one that adds a post.
 
-**Where the proofs stop.** They see which row is asked for and which values are saved, but not what the SQL does. They trust the job library to carry a prepared copy to the sender, and its answer back, and the mail library to send it unchanged and read the relay's replies. The writes that approve a post, add its deliveries, note the relay's words, or add, unsubscribe or reinstate someone have no proof. All of that is tested.
+**Where the proofs stop.** They see which row is asked for and which values are saved, but not what the SQL does. They trust the job library to carry a prepared copy to the sender, and its answer back, and the mail library to send it unchanged and read the relay's replies. The writes that approve a post, add its deliveries, note the relay's words or a report's, keep a returned mail, or add, unsubscribe or reinstate someone have no proof. All of that is tested.
 
 **Checked on every attempt:** the post is read again, and nothing is sent unless it's approved.
 
 **Checked by the database at each write,** whichever program makes it:
 - A delivery can only be added for an approved post, and a decision on a post is final.
 - A subscriber has one delivery of each post, and one attempt under way at a time. A delivery is never deleted, or moved to another post or subscriber.
-- A delivery starts as `waiting`, and takes only the steps that the proved rules do. `accepted`, `confirmed`, `bounced`, `dropped` and `skipped` are final, and an attempt only goes back to `waiting` if it's counted as a deferral.
-- A delivery only leaves `in_review`, `refused` or `given_up` by a write that names a moderator and its latest attempt.
-- A score is the number of that subscriber's bounced deliveries, less those that were forgiven. Only a reinstatement forgives them or makes someone active again, and it has to name a moderator.
+- A delivery starts as `waiting`, and takes only the steps that the proved rules do. `bounced`, `returned` and `skipped` are final, and an attempt only goes back to `waiting` if it's counted as a deferral.
+- A delivery only goes from `accepted`, `in_review`, `confirmed` or `dropped` to `bounced` or `returned` in the transaction that keeps a mail for it with that effect. That mail can't be changed or deleted.
+- Otherwise a delivery only leaves `in_review`, `refused` or `given_up` by a write that names a moderator and its latest attempt.
+- A tag belongs to one delivery, and never changes.
+- A score is the number of that subscriber's bounced deliveries, less those that were forgiven. Only a reinstatement forgives them or makes someone active again, and it has to name a moderator. A bounce by a report is forgiven at once exactly when there's been a reinstatement since its last attempt began.
 
-The database doesn't know the threshold or what the relay said, and can't tell whether the moderator who is named really asked.
+The database doesn't know the threshold or what the relay or a report said, and can't tell whether the moderator who is named really asked.
 
-**Only tested:** parsing mail, what a moderator is shown of it, reading the settings, who may call each route, and that the rules hold through races, crashes and outages.
-- Three simulations try each of their single faults: a post that's accepted for one subscriber and bounces for another, a moderator's resend that's deferred and then retried, and a refused copy that's resent and refused again. Faults in combination, and orders of tasks, are only sampled. The "Partly tested" rows of `stet test --thorough` are those samples.
-- Generated histories of posts, retries, refusals, reviews and reinstatements are compared with a plain model.
+**Only tested:** parsing mail and reports, what a moderator is shown of it, reading the settings, who may call each route, and that the rules hold through races, crashes and outages.
+- Four simulations try each of their single faults: a post that's accepted for one subscriber and bounces for another, a moderator's resend that's deferred and then retried, a refused copy that's resent and refused again, and a report that's handed in twice. Faults in combination, and orders of tasks, are only sampled. The "Partly tested" rows of `stet test --thorough` are those samples.
+- Generated histories of posts, retries, refusals, reviews, reports and reinstatements are compared with a plain model.
 - Generated mails check that a moderator is shown each part, and that the relay gets the bytes that were held.
-- test/run.py runs two built servers with 500 subscribers, with posts that the relay refuses for all of them, and with the largest posts.
+- test/run.py runs two built servers with 500 subscribers, with posts that the relay refuses for all of them, with reports for nearly all of them, and with the largest posts and returned mails.
