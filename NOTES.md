@@ -9,11 +9,13 @@ None.
 3. No subscriber has more than one accepted delivery of a post.
 4. My bounce score only rises when my mailbox is permanently refused, by the relay or by a report to the return address of my own copy, by the rules in README.md. One copy never costs me more than one point. A deferral or any other failure never changes my score or costs me my place. Only a moderator's reinstatement lowers it.
 5. Once my score reaches the threshold I'm suspended, and nothing more is sent to me.
-6. A copy that may have arrived is never sent again, unless a moderator asks for that.
+6. A copy that may have arrived is never sent again, unless a moderator asks for that. Resending a whole post never takes a copy out of review.
 7. A deferred copy is tried again, after a longer gap each time, until its tries run out.
 8. A refused copy is never sent again unless a moderator asks, and then only if I'm still active.
 9. A copy that the relay accepted is never sent again, even if it comes back.
 10. Mail that's handed to `/returns` never becomes a post.
+11. Resending a post queues exactly as many copies as it says, all of that post. If it fails, it queues none.
+12. Resends of a post and reviews that come at the same time never queue one failed attempt twice.
 
 ## Other rules
 - A post goes to those who are active when it's approved, and still are when their turn comes. Someone who joins or is reinstated later isn't sent what they missed.
@@ -28,7 +30,9 @@ None.
 - A subscriber is sent one copy at a time, and posts may reach them out of order. Posts that are approved together reach them about two seconds apart. An attempt that has begun isn't stopped by unsubscribing, or by a report that suspends them.
 - If the threshold is lowered, someone who is at or over it is suspended when their next delivery is due. Raising it reinstates nobody.
 - A relay that's down uses up a try, as any deferral does. Any resend has a fresh set of tries.
-- A moderator may resend a delivery whose outcome is unknown. If the first copy did arrive, the subscriber then has two, with the same Message-ID.
+- A moderator may resend a delivery whose outcome is unknown. If the first copy did arrive, the subscriber then has two, with the same Message-ID. If that resend is refused or given up, resending the post includes it.
+- Resending a post queues its `refused` and `given_up` copies, for subscribers who are active and below the threshold. It leaves every other copy as it is.
+- Resending a post takes no count of attempts, so a repeated call also queues any copy that has failed again since the first.
 - The mail library drops empty lines at the start of a reply. So `550-` followed by `550 5.7.1 Blocked` is read by its second line, and isn't scored, while `554-` followed by `554 5.1.1 Unknown` is.
 - A copy that was sent before there were tags has no return address, so a report on it is `unmatched`, or is held as a post if it's handed to `/inbound`. A build from before tags still sends without them, and can't show a returned delivery, so stop any that's running when you upgrade.
 - A returned mail that's been kept gets 200 when it's handed in again, even while its delivery is `sending`. All addresses that have no tag count as one for that, and an empty `to` gets 400.
