@@ -8,6 +8,7 @@ import server/owned
 import server/row
 import server/tables
 import server/verbs { Verbs }
+import ./list_settings
 import ./moderators { Moderator }
 import ./progress { Decision, Event, Progress, Status }
 import ./return_address { Tag }
@@ -182,6 +183,27 @@ fn review(moderator: Moderator, edit tx: Tx, id: Int, given: Review) -> View {
   })
 
   show_delivery(moderator, edit tx, id)
+}
+
+// Puts a post's failed copies back in the queue, as a review's `resend` would, and returns how
+// many. A copy that the courier would only skip is left, so that it can be resent after a
+// reinstatement.
+pub fn resend_failed(moderator: Moderator, edit tx: Tx, post_id: Int) -> Int {
+  // They're locked in order, so calls can't deadlock. One that someone else has just queued no
+  // longer matches once its lock is free, and is left out.
+  tx.execute_and_count("""
+    update {Delivery.rows()} set
+      status = 'waiting', deferrals = 0, due_at = now(),
+      reviewed_by = {moderator.id}, reviewed_attempt = attempts
+    where id in (
+      select delivery.id from {Delivery.rows()}
+      where delivery.post_id = {post_id} and delivery.status in ('refused', 'given_up')
+        and delivery.subscriber_id in (
+          select subscriber.id from {Subscriber.rows()}
+          where subscriber.status = 'active'
+            and subscriber.bounce_score < {list_settings.get().bounce_threshold})
+      order by delivery.id for no key update)
+    """)
 }
 
 pub fn save_answer(edit tx: Tx, delivery: Delivery, answer: Str) {

@@ -52,6 +52,7 @@ claim never uses Db.write except [
   deliveries.add_all,
   deliveries.advance,
   deliveries.review,
+  deliveries.resend_failed,
   posts.hold,
   returns.keep,
   moderation.decide,

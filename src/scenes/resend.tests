@@ -1,0 +1,231 @@
+// Resending a post to those whose copies failed.
+import keys
+import server/scenarios {
+  TestClient, anonymous, becomes_true, consistently, move_clock, start, wait,
+}
+import server/test_db
+import ./fake_relay { Behavior, FakeRelay, attempts_for }
+import ./helpers {
+  credentials, deliveries_become, hand_back, log_in, mail_server, new_post, publish, report_of,
+  review, standings, start_list, subscribe, with_server,
+}
+
+with scenarios, Keys, keys.KeyChecks = helpers.fake_keys(), FakeRelay = fake_relay.new()
+
+const names: [Str] = ["ann", "bob", "cy"]
+const refusal: Behavior = :refuse_recipient("554 5.7.1 Relay access denied")
+const deferral: Behavior = :refuse_recipient("451 4.3.0 Try later")
+
+fn treat_all(behavior: Behavior) {
+  for name in names { FakeRelay.treat(name, behavior) }
+}
+
+// The first post is refused for Ann, Bob and Cy, and then the relay is mended.
+fn start_with_refused_post() -> TestClient {
+  mo = start_list()
+  treat_all(refusal)
+  publish(mo, "Lunch")
+  expect deliveries_become("refused refused refused")
+  treat_all(:accept)
+  mo
+}
+
+// Resends the first post, and returns how many copies that queued.
+fn resend(moderator: TestClient) -> Int {
+  reply = moderator.post("/posts/1/resend", "")
+  expect reply.status() == 200
+  reply.int_at("resent")
+}
+
+// Returns the new moderator, and their id.
+fn add_moderator(admin: TestClient, name: Str) -> (TestClient, Text) {
+  id = admin.post("/moderators", credentials(name)).text_at("id")
+  (log_in(name), id)
+}
+
+fn attempt_counts(mo: TestClient) -> List<Int> {
+  listed = mo.get("/deliveries")
+  List.filled_by(listed.int_at("items.size"), at => listed.int_at("items.{at}.attempts"))
+}
+
+test "a post that was refused for everyone is resent in one call, as the same copies" {
+  with_server(() => {
+    (mo, mo_id) = add_moderator(start_with_refused_post(), "mo")
+    reply = mo.post("/posts/1/resend", "")
+    expect reply.status() == 200 and reply.body.trim() == `{"resent":3}`
+    expect deliveries_become("accepted accepted accepted") and attempt_counts(mo) == [2, 2, 2]
+
+    message = mo.get("/posts/1/message").body
+    for at, name in names {
+      expect mo.get("/deliveries/{at + 1}").text_at("reviewed_by") == mo_id
+      [first, second] = attempts_for(name) else panic("there should be two attempts")
+      expect second.sender == first.sender and second.message == some(message)
+    }
+
+    expect standings(mo) == "active 0, active 0, active 0"
+    expect resend(mo) == 0
+    expect consistently(5s, () => FakeRelay.transactions().size == 6)
+  })
+}
+
+test "a copy that was given up is resent with a fresh set of tries, and an accepted one isn't" {
+  with_server(() => {
+    mo = start_list()
+    FakeRelay.treat("bob", refusal)
+    FakeRelay.treat("cy", deferral)
+    publish(mo, "Lunch")
+    for tries in 1..=11 {
+      expect becomes_true(10s, () => attempts_for("cy").size == tries)
+      expect deliveries_become("accepted refused {if tries < 11 { "waiting" } else { "given_up" }}")
+      move_clock(48h)
+    }
+
+    FakeRelay.treat("bob", :accept)
+    expect resend(mo) == 2
+    expect becomes_true(2s, () => attempts_for("cy").size == 12)
+    expect deliveries_become("accepted accepted waiting") and attempt_counts(mo) == [1, 2, 12]
+    expect not mo.get("/deliveries/1").contains("reviewed_by")
+
+    wait(295s)
+    expect attempts_for("cy").size == 12
+    expect becomes_true(10s, () => attempts_for("cy").size == 13)
+  })
+}
+
+test "resending a post doesn't touch a copy that's waiting or being sent" {
+  with_server(() => {
+    mo = start_list()
+    FakeRelay.treat("ann", refusal)
+    FakeRelay.treat("bob", deferral)
+    FakeRelay.treat("cy", :answer_late(10s, "250 queued"))
+    publish(mo, "Lunch")
+    wait(2s)
+    expect deliveries_become("refused waiting sending")
+    (bobs, cys) = (mo.get("/deliveries/2"), mo.get("/deliveries/3"))
+    expect bobs.contains("next_try_at")
+
+    FakeRelay.treat("ann", :accept)
+    expect resend(mo) == 1
+    expect mo.get("/deliveries/3").body == cys.body
+    expect deliveries_become("accepted waiting accepted", 15s) and attempt_counts(mo) == [2, 1, 1]
+    expect mo.get("/deliveries/2").body == bobs.body
+  })
+}
+
+test "resending a post leaves out other posts, and someone who joined later" {
+  with_server(() => {
+    mo = start_with_refused_post()
+    treat_all(refusal)
+    publish(mo, "Dinner")
+    expect deliveries_become("refused refused refused refused refused refused")
+    _ = subscribe(mo, "dee")
+
+    treat_all(:accept)
+    expect resend(mo) == 3
+    expect deliveries_become("accepted accepted accepted refused refused refused")
+    expect consistently(5s, () => attempts_for("dee").is_empty())
+    expect attempt_counts(mo) == [2, 2, 2, 1, 1, 1]
+  })
+}
+
+test "the relay's answers to a resent post count like any others" {
+  with_server(() => {
+    mo = start_with_refused_post()
+    FakeRelay.treat("ann", refusal)
+    FakeRelay.treat("bob", :refuse_recipient("550 5.1.1 User unknown"))
+    expect resend(mo) == 3
+    expect deliveries_become("refused bounced accepted") and attempt_counts(mo) == [2, 2, 2]
+    expect standings(mo) == "active 0, active 1, active 0"
+
+    expect review(mo, 1, "resend", 1).status() == 409
+    expect review(mo, 1, "resend", 2).status() == 200
+  })
+}
+
+test "only a moderator resends a post, and only an approved one" {
+  with_server(() => {
+    mo = start_with_refused_post()
+    (held, rejected) = (new_post("Held"), new_post("Rejected"))
+    expect mo.post("{rejected}/reject", "").status() == 200
+
+    for post in [held, rejected] { expect mo.post("{post}/resend", "").status() == 409 }
+    expect mo.post("/posts/99/resend", "").status() == 404
+    for caller in [anonymous(), mail_server()] {
+      expect caller.post("/posts/1/resend", "").status() == 401
+    }
+
+    expect consistently(5s, () => FakeRelay.transactions().size == 3)
+    expect deliveries_become("refused refused refused")
+  })
+}
+
+test "resending a post leaves a copy that may have arrived, or whose status is final" {
+  with_server(() => {
+    mo = start_list()
+    for name in ["dee", "eve", "fay", "gus", "hal"] { _ = subscribe(mo, name) }
+    treat_all(:hang_up_after_message)
+    FakeRelay.treat("dee", :refuse_recipient("550 5.1.1 User unknown"))
+    for name in ["gus", "hal"] { FakeRelay.treat(name, refusal) }
+    publish(mo, "Lunch")
+    expect deliveries_become(
+      "in_review in_review in_review bounced accepted accepted refused refused"
+    )
+
+    expect review(mo, 2, "confirm", 1).status() == 200 and review(mo, 3, "drop", 1).status() == 200
+    expect hand_back(attempts_for("eve")[0].sender, report_of("5.7.1")).status() == 201
+    expect mo.delete("/subscribers/7").status() == 204
+      and review(mo, 7, "resend", 1).status() == 200
+    others = "in_review confirmed dropped bounced returned accepted skipped"
+    expect deliveries_become("{others} refused")
+    expect mo.post("/subscribers/7/reinstate", "").status() == 200
+
+    before = test_db.rows("select * from delivery where id < 8 order by id")
+    FakeRelay.treat("hal", :accept)
+    expect resend(mo) == 1
+    expect deliveries_become("{others} accepted")
+    expect consistently(5s, () => FakeRelay.transactions().size == 9)
+    expect test_db.rows("select * from delivery where id < 8 order by id") == before
+  })
+}
+
+test "the copy of someone who left or was suspended stays as it is, until they're reinstated" {
+  with_server(() => {
+    start(["BOUNCE_THRESHOLD=1"])
+    mo = start_with_refused_post()
+    expect mo.delete("/subscribers/1").status() == 204
+    FakeRelay.treat("bob", :refuse_recipient("550 5.1.1 User unknown"))
+    publish(mo, "Dinner")
+    expect deliveries_become("refused refused refused bounced accepted")
+    expect standings(mo) == "unsubscribed 0, suspended 1, active 0"
+
+    start(["BOUNCE_THRESHOLD={each(1, 2)}"])  // Raising it reinstates nobody.
+    treat_all(:accept)
+    expect resend(mo) == 1
+    expect deliveries_become("refused refused accepted bounced accepted")
+
+    for id in [1, 2] {
+      expect mo.post("/subscribers/{id}/reinstate", "").status() == 200
+    }
+
+    expect resend(mo) == 2
+    expect deliveries_become("accepted accepted accepted bounced accepted")
+  })
+}
+
+test "someone with a point is resent their copy, unless the threshold has been lowered to it" {
+  with_server(() => {
+    mo = start_with_refused_post()
+    FakeRelay.treat("bob", :refuse_recipient("550 5.1.1 User unknown"))
+    publish(mo, "Dinner")
+    expect deliveries_become("refused refused refused accepted bounced accepted")
+
+    start(["BOUNCE_THRESHOLD=1"])
+    treat_all(:accept)
+    expect resend(mo) == 2
+    expect deliveries_become("accepted refused accepted accepted bounced accepted")
+
+    start(["BOUNCE_THRESHOLD=2"])
+    expect resend(mo) == 1
+    expect deliveries_become("accepted accepted accepted accepted bounced accepted")
+  })
+}
