@@ -33,6 +33,7 @@ None.
 - A moderator may resend a delivery whose outcome is unknown. If the first copy did arrive, the subscriber then has two, with the same Message-ID. If that resend is refused or given up, resending the post includes it.
 - Resending a post queues its `refused` and `given_up` copies, for subscribers who are active and below the threshold. It leaves every other copy as it is.
 - Resending a post takes no count of attempts, so a repeated call also queues any copy that has failed again since the first.
+- If the database is lost as a post's resend commits, the reply is a 503 that says "it may have been done". Then all of its copies were queued or none were, and it's safe to call again.
 - The mail library drops empty lines at the start of a reply. So `550-` followed by `550 5.7.1 Blocked` is read by its second line, and isn't scored, while `554-` followed by `554 5.1.1 Unknown` is.
 - A copy that was sent before there were tags has no return address, so a report on it is `unmatched`, or is held as a post if it's handed to `/inbound`. A build from before tags still sends without them, and can't show a returned delivery, so stop any that's running when you upgrade.
 - A returned mail that's been kept gets 200 when it's handed in again, even while its delivery is `sending`. All addresses that have no tag count as one for that, and an empty `to` gets 400.

@@ -238,6 +238,42 @@ test "whichever one thing fails, a refused copy is resent once, and its refusals
   })
 }
 
+test "whichever one thing fails, resending a post queues all of its failed copies or none, once" {
+  set_time_limit(5m)
+  faults = each(fault_groups)
+  with_server(() => {
+    mo = log_in()
+    for name in ["ann", "bo"] {
+      _ = subscribe(mo, name)
+      FakeRelay.treat(name, :refuse_recipient_and_hang_up("554 5.7.1 relay access denied"))
+    }
+
+    publish(mo, "Lunch")
+    expect deliveries_become("refused refused")
+
+    for name in ["ann", "bo"] { FakeRelay.treat(name, :accept) }
+    first = faults.during(() => mo.post("/posts/1/resend", ""))
+    wait(5s)
+    queued = test_db.rows("select id from delivery where status <> 'refused'").size
+    match first.end {
+      :status(200) => expect first.int_at("resent") == 2 and queued == 2
+      // The server lost the reply to its commit, and says that it doesn't know.
+      :status(503) if first.contains("it may have been done") => expect queued is 0 | 2
+      :status(_) => expect queued == 0
+      else => expect queued is 0 | 2
+    }
+
+    // The moderator may have had no answer, so they ask again. Then any retries fall due.
+    expect mo.post("/posts/1/resend", "").int_at("resent") == 2 - queued
+    finish_deliveries()
+
+    // Besides the first attempt and the resend, there's only one for each deferral.
+    expect test_db.rows("select attempts - deferrals from delivery") == [["2"], ["2"]]
+    for name in ["ann", "bo"] { expect attempts_for(name).count(each => each.is_kept) <= 1 }
+    if faults.only.is_empty() { expect delivery_statuses() == "accepted accepted" }
+  })
+}
+
 test "whichever one thing fails, a report is kept and scored once, and its copy isn't sent again" {
   set_time_limit(5m)
   faults = each(fault_groups)

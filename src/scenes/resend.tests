@@ -1,13 +1,15 @@
 // Resending a post to those whose copies failed.
 import keys
+import tasks
+import server/db
 import server/scenarios {
   TestClient, anonymous, becomes_true, consistently, move_clock, start, wait,
 }
 import server/test_db
 import ./fake_relay { Behavior, FakeRelay, attempts_for }
 import ./helpers {
-  credentials, deliveries_become, hand_back, log_in, mail_server, new_post, publish, report_of,
-  review, standings, start_list, subscribe, with_server,
+  credentials, deliveries_become, delivery_statuses, hand_back, log_in, mail_server, new_post,
+  publish, report_of, review, standings, start_list, subscribe, with_server,
 }
 
 with scenarios, Keys, keys.KeyChecks = helpers.fake_keys(), FakeRelay = fake_relay.new()
@@ -227,5 +229,85 @@ test "someone with a point is resent their copy, unless the threshold has been l
     start(["BOUNCE_THRESHOLD=2"])
     expect resend(mo) == 1
     expect deliveries_become("accepted accepted accepted accepted bounced accepted")
+  })
+}
+
+test "two resends of a post and a review, all at once, queue each failed attempt once" {
+  with_server(() => {
+    mo = start_with_refused_post()
+    (other, _) = add_moderator(mo, "other")
+    is_refused_again = each(false, true)
+    if is_refused_again { treat_all(refusal) }
+
+    counts = simulate(only: [], () => {
+      tasks.map_index(3, i => {
+        if i < 2 {
+          return resend(if i == 0 { mo } else { other })
+        }
+
+        status = review(mo, 2, "resend", 1).status()
+        expect status is 200 | 409
+        if status == 200 { 1 } else { 0 }
+      })
+    })
+
+    if is_refused_again {
+      // A copy may have failed again in time for the later call, but each count is one attempt.
+      expect deliveries_become("refused refused refused")
+      expect attempt_counts(mo).all(count => count >= 2)
+      expect attempt_counts(mo).sum() == 3 + counts.sum()
+    } else {
+      expect deliveries_become("accepted accepted accepted")
+      expect counts.sum() == 3 and attempt_counts(mo) == [2, 2, 2]
+    }
+
+    expect FakeRelay.transactions().size == 3 + counts.sum()
+  })
+}
+
+test "resending a post waits for a review that's being saved, and leaves its copy to it" {
+  with_server(() => {
+    mo = start_with_refused_post()
+    (other, other_id) = add_moderator(mo, "other")
+    counts = tasks.map_index(2, i => {
+      if i == 0 { return hold_review_of_second_copy() }
+      _ = tasks.sleep(500ms)
+      began = Clock.now()
+      count = resend(other)
+      expect Clock.now() - began > 400ms  // So the two really did overlap.
+      count
+    })
+
+    expect counts == [1, 2]
+    expect deliveries_become("accepted accepted accepted") and attempt_counts(mo) == [2, 2, 2]
+    expect mo.get("/deliveries/2").text_at("reviewed_by") != other_id
+  })
+}
+
+// Makes the write that the admin's resend would, and commits it a second later.
+fn hold_review_of_second_copy() -> Int {
+  with db.Pool = db.new_pool(), db.Db = test_db.of_scene() {
+    db.transaction_no_retry(tx => {
+      count = tx.execute_and_count("""
+        update delivery set status = 'waiting', due_at = now(), reviewed_attempt = 1,
+          reviewed_by = (select id from st_member where name = 'admin')
+        where id = 2
+        """)
+      _ = tasks.sleep(1s)
+      count
+    })
+  }
+}
+
+test "if the database refuses one copy, resending the post queues none" {
+  with_server(() => {
+    mo = start_with_refused_post()
+    with db.Pool = db.new_pool(), db.Db = test_db.of_scene() {
+      _ = db.execute("alter table delivery add check (id <> 3 or status = 'refused')")
+    }
+
+    expect mo.post("/posts/1/resend", "").status() == 400  // As for any broken constraint.
+    expect consistently(5s, () => delivery_statuses() == "refused refused refused")
+    expect FakeRelay.transactions().size == 3
   })
 }
