@@ -224,6 +224,30 @@ def test_posts_that_are_refused(token):
     assert len(set(copies)) == len(copies) == 470
 
 
+def test_resending_posts(token):
+    """Two moderators resend each post that's still refused, at once, and one through each server."""
+    call("POST", "/moderators", {"name": "other", "password": PASSWORD}, token, 201)
+    other = call("POST", "/login", {"name": "other", "password": PASSWORD})["token"]
+    posts = sorted({each["post_id"] for each in list_all("/deliveries?status=refused", token)})
+    assert len(posts) == 2
+    together = threading.Barrier(2)
+
+    def resend(post, caller, port):
+        together.wait()
+        return call("POST", f"/posts/{post}/resend", token=caller, port=port)["resent"]
+
+    for post in posts:
+        attempts.clear()
+        with concurrent.futures.ThreadPoolExecutor(2) as pool:
+            assert sum(pool.map(resend, [post, post], [token, other], [PORT, PORT + 1])) == 470
+        path = f"/deliveries?post_id={post}"
+        wait_until(lambda: len(list_all(f"{path}&status=accepted", token)) == 470)
+        ended = collections.Counter((each["status"], each["attempts"]) for each in list_all(path, token))
+        assert ended == {("accepted", 2): 470, ("waiting", 1): 10, ("in_review", 1): 10}, ended
+        copies = [recipients[0] for recipients, size in attempts if size]
+        assert len(set(copies)) == len(copies) == 470
+
+
 def test_hundreds_of_reports(token):
     """Two reports on one copy for each of 469 subscribers come at once, one to each server."""
     addresses = [return_addresses[f"fine{number}@example.com"][0] for number in range(469)]
@@ -245,6 +269,7 @@ try:
     test_largest_returns(session)
     test_hundreds_of_subscribers(session)
     test_posts_that_are_refused(session)
+    test_resending_posts(session)
     test_hundreds_of_reports(session)
 finally:
     for server in servers:

@@ -21,6 +21,7 @@ type Action =
   | let_days_pass(Answer)
   | resend(Answer)
   | resend_refused(Answer)
+  | resend_post(u8, Answer)  // The number picks one of the deliveries, and so its post.
   | confirm
   | drop
   | report(u8, Trouble)  // The number picks one of the deliveries.
@@ -64,6 +65,10 @@ fn Model.retry(edit self, at: Int, answer: Answer) {
   _ = @tried_before_reinstatement.swap_remove(at)
 }
 
+fn Model.is_resent_with_post(self, at: Int) -> Bool {
+  @status == "active" and @deliveries[at] is "refused" | "given_up"
+}
+
 fn Model.report(edit self, at: Int, trouble: Trouble) {
   if @deliveries[at] is not "accepted" | "in_review" | "confirmed" | "dropped" { return }
   match trouble {
@@ -85,6 +90,10 @@ fn Model.apply(edit self, action: Action) {
     }
     :resend(answer) => if in_review is some(at) { @retry(at, answer) }
     :resend_refused(answer) => if @deliveries.find("refused") is some(at) { @retry(at, answer) }
+    :resend_post(pick, answer) => if not @deliveries.is_empty() {
+      at = Int(pick) % @deliveries.size
+      if @is_resent_with_post(at) { @retry(at, answer) }
+    }
     :confirm => if in_review is some(at) { @deliveries[at] = "confirmed" }
     :drop => if in_review is some(at) { @deliveries[at] = "dropped" }
     :report(pick, trouble) => if not @deliveries.is_empty() {
@@ -131,7 +140,8 @@ fn check_history(actions: [Action]) {
       if action is :publish(answer)
           | :let_days_pass(answer)
           | :resend(answer)
-          | :resend_refused(answer) {
+          | :resend_refused(answer)
+          | :resend_post(_, answer) {
         FakeRelay.treat("ann", behavior_of(answer))
       }
 
@@ -140,6 +150,12 @@ fn check_history(actions: [Action]) {
         :let_days_pass(_) => move_clock(48h)
         :resend(_) => review_oldest(mo, "in_review", "resend")
         :resend_refused(_) => review_oldest(mo, "refused", "resend")
+        :resend_post(pick, _) => if not model.deliveries.is_empty() {
+          at = Int(pick) % model.deliveries.size
+          post = mo.get("/deliveries/{at + 1}").int_at("post_id")
+          expected = if model.is_resent_with_post(at) { 1 } else { 0 }
+          expect mo.post("/posts/{post}/resend", "").int_at("resent") == expected
+        }
         :confirm => review_oldest(mo, "in_review", "confirm")
         :drop => review_oldest(mo, "in_review", "drop")
         :report(pick, trouble) => if not model.deliveries.is_empty() {
@@ -228,5 +244,26 @@ test "reports come for copies in every state, before and after reinstatements" {
     :report(3, :no_mailbox),
     :let_days_pass(:accept),
     :report(4, :no_mailbox),
+  ])
+}
+
+test "posts are resent to a subscriber who is suspended and comes back" {
+  check_history([
+    :publish(:refuse),
+    :publish(:refuse),
+    :publish(:hang_up),
+    :publish(:reject),
+    :resend_post(2, :accept),
+    :resend(:refuse),
+    :resend_post(0, :refuse),
+    :resend_post(0, :reject),
+    :resend_post(1, :accept),
+    :reinstate,
+    :resend_post(0, :accept),
+    :resend_post(1, :accept),
+    :report(1, :no_mailbox),
+    :resend_post(2, :defer),
+    :resend_post(2, :accept),
+    :let_days_pass(:accept),
   ])
 }

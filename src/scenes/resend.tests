@@ -1,5 +1,6 @@
 // Resending a post to those whose copies failed.
 import keys
+import sql
 import tasks
 import server/db
 import server/scenarios {
@@ -262,6 +263,29 @@ test "two resends of a post and a review, all at once, queue each failed attempt
     }
 
     expect FakeRelay.transactions().size == 3 + counts.sum()
+  })
+}
+
+test "two moderators resend a post that was refused for 500 people, and each gets one copy" {
+  set_time_limit(5m)
+  with_server(() => {
+    mo = start_list()
+    moderators = [mo, add_moderator(mo, "other").0]
+    treat_all(refusal)
+    for number in 0..497 {
+      _ = subscribe(mo, "member{number}")
+      FakeRelay.treat("member{number}", refusal)
+    }
+
+    publish(mo, "Lunch")
+    tally: Sql = "select status, attempts, count(*) from delivery group by status, attempts"
+    expect becomes_true(2m, () => test_db.rows(tally) == [["refused", "1", "500"]])
+
+    treat_all(:accept)
+    for number in 0..497 { FakeRelay.treat("member{number}", :accept) }
+    expect tasks.map_index(2, i => resend(moderators[i])).sum() == 500
+    expect becomes_true(2m, () => test_db.rows(tally) == [["accepted", "2", "500"]])
+    expect FakeRelay.transactions().size == 1000
   })
 }
 
