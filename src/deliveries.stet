@@ -189,8 +189,8 @@ fn review(moderator: Moderator, edit tx: Tx, id: Int, given: Review) -> View {
 // many. A copy that the courier would only skip is left, so that it can be resent after a
 // reinstatement.
 pub fn resend_failed(moderator: Moderator, edit tx: Tx, post_id: Int) -> Int {
-  // They're locked in order, so calls can't deadlock. One that someone else has just queued no
-  // longer matches once its lock is free, and is left out.
+  // They're locked in order, to avoid deadlocks. One that someone else has just queued no longer
+  // matches once its lock is free, and is left out.
   tx.execute_and_count("""
     update {Delivery.rows()} set
       status = 'waiting', deferrals = 0, due_at = now(),

@@ -41,6 +41,10 @@ claim never uses subscribers.save_standing except [
 claim never uses deliveries.advance except [courier.begin, courier.save, returns.end_delivery]
 claim never uses returns.end_delivery except [returns.take_in]
 
+// A post is only resent when a moderator asks.
+claim never uses deliveries.resend_failed except [moderation.resend]
+claim never uses moderation.resend except [moderation.add_routes]
+
 // Only /inbound makes a post, so returned mail never becomes one.
 claim never uses posts.hold except [posts.receive]
 claim never uses posts.receive except [posts.add_routes]

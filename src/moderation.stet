@@ -1,6 +1,7 @@
 // A moderator approves or rejects each post, once, and may resend an approved one.
 import error
 import json { Json }
+import sql
 import server/db { Tx }
 import server/http
 import server/tables { Shared }
@@ -40,6 +41,21 @@ data Resent is Json { resent: Int }
 
 // An approval is final, so the post needs no lock.
 fn resend(moderator: Moderator, edit tx: Tx, id: Int) -> Resent {
+  // Only the post that was named is resent, if it's approved, and in the caller's name.
+  claim before deliveries.resend_failed(by, _, post_id) {
+    by.id == moderator.id
+      and post_id == id
+      and last Tx.find<Post, sql.Writable<Post, sql.Everyone>, Int>(_, _, id) returned some(found)
+      and found.status is :approved
+  }
+
+  // That's done once, and the answer is its count.
+  claim if succeeds {
+    deliveries.resend_failed.calls.size == 1
+      and last deliveries.resend_failed returned count
+      and result.resent == count
+  }
+
   post = error.found(tx.find<Post>(Post.rows(), id))
   if post.status is not :approved {
     fail error.conflict("That post is {post.status}.", code: "not_approved")
