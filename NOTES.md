@@ -31,7 +31,6 @@ None.
 - If the threshold is lowered, someone who is at or over it is suspended when their next delivery is due. Raising it reinstates nobody.
 - A relay that's down uses up a try, as any deferral does. Any resend has a fresh set of tries.
 - A moderator may resend a delivery whose outcome is unknown. If the first copy did arrive, the subscriber then has two, with the same Message-ID. If that resend is refused or given up, resending the post includes it.
-- Resending a post queues its `refused` and `given_up` copies, for subscribers who are active and below the threshold. It leaves every other copy as it is.
 - Resending a post takes no count of attempts, so a repeated call also queues any copy that has failed again since the first.
 - If the database is lost as a post's resend commits, the reply is a 503 that says "it may have been done". Then all of its copies were queued or none were, and it's safe to call again.
 - The mail library drops empty lines at the start of a reply. So `550-` followed by `550 5.7.1 Blocked` is read by its second line, and isn't scored, while `554-` followed by `554 5.1.1 Unknown` is.

@@ -22,7 +22,21 @@ A permanent refusal only adds to a score if its codes say that it's about that s
 
 **Nothing is guessed from a reply's words,** so a relay that gives no status codes can still get everyone scored, with `550 relay not permitted`.
 
-`GET /deliveries?status=refused` lists the refusals that didn't count. Once their cause is mended, resend each by the review route. Some 5xx replies are deferrals and not refusals: those that come before the recipient is named, and those that the mail library takes for passing trouble, such as `530 5.7.0` or `550 5.4.5`.
+`GET /deliveries?status=refused` lists the refusals that didn't count. Once their cause is mended, resend their post, or resend one of them by the review route. Some 5xx replies are deferrals and not refusals: those that come before the recipient is named, and those that the mail library takes for passing trouble, such as `530 5.7.0` or `550 5.4.5`.
+
+## Resending a post
+
+`POST /posts/:id/resend` puts that post's **`refused` and `given_up` copies** back in the queue, and answers with how many, as in `{"resent": 504}`. Each is due at once with a fresh set of tries. It keeps its message, return address and count of attempts, and its `reviewed_by` shows the caller. The rest are left as they are, and aren't counted:
+
+| A copy that's | Is left, because |
+|-|-|
+| For someone who has left, is suspended or is at the threshold | They can't be sent mail. Call again once they're reinstated |
+| `in_review` | It may have arrived, so review it by itself |
+| `waiting` or `sending` | It's still being tried |
+| `accepted`, `confirmed` or `dropped` | The relay took it, or a moderator has settled it |
+| `bounced`, `returned` or `skipped` | Those are final |
+
+Someone who joined after the post was approved has no copy, and isn't given one.
 
 ## Mail that comes back
 
@@ -105,6 +119,7 @@ That runs this script, which needs curl 7.87 or later. /etc/list/authorization h
 | `GET /posts?status=` | The posts: `held`, `approved` or `rejected` |
 | `GET /posts/:id`, `GET /posts/:id/message` | A post's text, HTML and attachments, or the whole message |
 | `POST /posts/:id/approve`, `POST /posts/:id/reject` | Decides on a held post |
+| `POST /posts/:id/resend` | Queues an approved post's `refused` and `given_up` copies again, and answers with `{"resent"}`. A held or rejected post gets 409 |
 | `POST /subscribers` | Adds `{"address"}` |
 | `GET /subscribers?status=&address=`, `GET /subscribers/:id` | Their scores and statuses: `active`, `suspended` or `unsubscribed` |
 | `DELETE /subscribers/:id`, `POST /subscribers/:id/reinstate` | Unsubscribes someone, or makes them active again with a score of 0 |
@@ -127,9 +142,10 @@ That runs this script, which needs curl 7.87 or later. /etc/list/authorization h
 - A returned mail is kept with the effect that the table above gives, given what was read from it and the delivery that was found for its tag. Only a newly kept one whose effect is `bounced` or `returned` moves a delivery on, and only that delivery. Reading the report, writing a tag into an address and finding the delivery by it are only tested.
 - A report adds one point, for that delivery's subscriber and with any suspension, exactly when it's a bounce and they've had no more reinstatements than were noted as its last attempt began.
 - The status that the courier, a review or a report saves for a delivery follows these rules. An accepted, confirmed or dropped one can only become bounced or returned, by a report, and those two are final. An unknown outcome, or an attempt that was cut short, goes to review. Only a report or a moderator's decision takes it out, and a decision is saved as they made it, in their name. A refused one stays so until a moderator resends it. Only a deferral or a moderator's resend leads to another attempt. The gaps grow, and the tries run out.
+- Only the handler of `/posts/:id/resend` resends a post. It does so once, in the caller's name, for the post that they named and only if that's approved, and answers with the count that it gets back. Which copies that queues, what's saved for them and the count itself are only tested.
 - Only the functions that src/main.stet lists write to the list's tables, only the courier sends mail, and only the handler of `/inbound` calls the one that adds a post.
 
-**Where the proofs stop.** They see which row is asked for and which values are saved, but not what the SQL does. They trust the job library to carry a prepared copy to the sender, and its answer back, and the mail library to send it unchanged and read the relay's replies. The writes that approve a post, add its deliveries, note the relay's words or a report's, keep a returned mail, or add, unsubscribe or reinstate someone have no proof. All of that is tested.
+**Where the proofs stop.** They see which row is asked for and which values are saved, but not what the SQL does. They trust the job library to carry a prepared copy to the sender, and its answer back, and the mail library to send it unchanged and read the relay's replies. The writes that approve a post, add its deliveries, queue its failed copies again, note the relay's words or a report's, keep a returned mail, or add, unsubscribe or reinstate someone have no proof. All of that is tested.
 
 **Checked on every attempt:** the post is read again, and nothing is sent unless it's approved.
 
@@ -145,7 +161,7 @@ That runs this script, which needs curl 7.87 or later. /etc/list/authorization h
 The database doesn't know the threshold or what the relay or a report said, and can't tell whether the moderator who is named really asked.
 
 **Only tested:** parsing mail and reports, what a moderator is shown of it, reading the settings, who may call each route, and that the rules hold through races, crashes and outages.
-- Four simulations try each of their single faults: a post that's accepted for one subscriber and bounces for another, a moderator's resend that's deferred and then retried, a refused copy that's resent and refused again, and a report that's handed in twice. Faults in combination, and orders of tasks, are only sampled. The "Partly tested" rows of `stet test --thorough` are those samples.
+- Five simulations try each of their single faults: a post that's accepted for one subscriber and bounces for another, a moderator's resend that's deferred and then retried, a refused copy that's resent and refused again, a post that's resent to two subscribers, and a report that's handed in twice. Faults in combination, and orders of tasks, are only sampled. The "Partly tested" rows of `stet test --thorough` are those samples.
 - Generated histories of posts, retries, refusals, reviews, reports and reinstatements are compared with a plain model.
 - Generated mails check that a moderator is shown each part, and that the relay gets the bytes that were held.
-- test/run.py runs two built servers with 500 subscribers, with posts that the relay refuses for all of them, with reports for nearly all of them, and with the largest posts and returned mails.
+- test/run.py runs two built servers with 500 subscribers, with posts that the relay refuses for all of them and two moderators then resend at once, with reports for nearly all of them, and with the largest posts and returned mails.
