@@ -132,20 +132,34 @@ That runs this script, which needs curl 7.87 or later. /etc/list/authorization h
 
 ## How sure it is
 
-**Proved:**
+**Proved about sending:**
 - Every attempt carries exactly one recipient.
-- The copy that the courier prepares is addressed to that delivery's subscriber, and holds that delivery's post. Its sender is made from the bounce address and the tag that's saved for that delivery, which a later attempt doesn't change. The mail library is handed that sender, that recipient and that message, at most once for each attempt.
-- An attempt only starts for a subscriber who was read as active and below the threshold, and a delivery is only skipped if its subscriber isn't.
-- A permanent refusal is a bounce exactly when the rule above says so, given its status code and what it answers. Finding the status code in the reply's text, and telling from the mail library's receipt what it answers, are only tested.
-- The score that's saved with an answer is one higher after a bounce, and otherwise unchanged. The one that's saved as an attempt begins is unchanged.
-- Both times, an active subscriber is saved as suspended exactly when that score has reached the threshold, and anyone else keeps their status.
-- A returned mail is kept with the effect that the table above gives, given what was read from it and the delivery that was found for its tag. Only a newly kept one whose effect is `bounced` or `returned` moves a delivery on, and only that delivery. Reading the report, writing a tag into an address and finding the delivery by it are only tested.
-- A report adds one point, for that delivery's subscriber and with any suspension, exactly when it's a bounce and they've had no more reinstatements than were noted as its last attempt began.
-- The status that the courier, a review or a report saves for a delivery follows these rules. An accepted, confirmed or dropped one can only become bounced or returned, by a report, and those two are final. An unknown outcome, or an attempt that was cut short, goes to review. Only a report or a moderator's decision takes it out, and a decision is saved as they made it, in their name. A refused one stays so until a moderator resends it. Only a deferral or a moderator's resend leads to another attempt. The gaps grow, and the tries run out.
-- Only the handler of `/posts/:id/resend` resends a post. It does so once, in the caller's name, for the post that they named and only if that's approved, and answers with the count that it gets back. Which copies that queues, what's saved for them and the count itself are only tested.
-- Only the functions that src/main.stet lists write to the list's tables, only the courier sends mail, and only the handler of `/inbound` calls the one that adds a post.
+- A copy holds its delivery's post, and is addressed to that delivery's subscriber. Its sender is made from the bounce address and that delivery's tag, which a later attempt doesn't change.
+- Sending a copy hands the mail library that sender, that recipient and that message, once.
+- An attempt only starts for someone who is active and below the threshold. Such a person's copy is never skipped.
 
-**Where the proofs stop.** They see which row is asked for and which values are saved, but not what the SQL does. They trust the job library to carry a prepared copy to the sender, and its answer back, and the mail library to send it unchanged and read the relay's replies. The writes that approve a post, add its deliveries, queue its failed copies again, note the relay's words or a report's, keep a returned mail, or add, unsubscribe or reinstate someone have no proof. All of that is tested.
+**Proved about scores:**
+- A permanent refusal is a bounce exactly when its codes say so, by the rule above.
+- A bounce from the relay adds one point. No other answer changes a score, and nor does starting an attempt.
+- A report that makes a delivery `bounced` adds one point for its subscriber, unless they were reinstated after its last attempt began. No other returned mail adds any.
+- At each of those steps, an active subscriber is suspended exactly when their score has reached the threshold. Anyone else keeps their status.
+
+**Proved about a delivery's status,** as an attempt, a report or a single review changes it:
+- A copy that's `accepted`, `confirmed` or `dropped` is never sent again. Only a report can change it, to `bounced` or `returned`, and those two are final.
+- An unknown outcome, or an attempt that was cut short, goes to review. Only a report or a moderator takes it out. A moderator's decision is saved as they made it, in their name.
+- A `refused` copy stays so until a moderator resends it.
+- Only a deferral or a moderator's resend leads to another attempt. The gaps grow, and the tries run out.
+- A returned mail gets the effect that the table above gives. It only changes the delivery that was found for its tag, only if that effect is `bounced` or `returned`, and not when it's handed in again.
+
+**Proved about resending a post:** a call only asks to resend the post that it names, once, and only if that's approved. The rest is only tested: which copies go, the count, and that they show the caller's name. So **it's only tested that this leaves a copy in review alone.** The database does stop it from queuing one that's accepted or final.
+
+**Proved about the code:** only the functions that src/main.stet lists write to the list's tables. Only the courier, which is the background job, sends mail. Only the handler of `/inbound` calls the function that adds a post, and only that of `/posts/:id/resend` calls the one that resends a post.
+
+**Where the proofs stop.** These parts of the rules above are only tested:
+- Reading: finding the status code in a reply, telling whether the reply answers the recipient, and reading a report. The mail library is trusted to send a copy unchanged, and to read the relay's replies.
+- Tags: writing one into an address, and finding its delivery again.
+- Joining the steps: that each attempt sends its copy just once and saves that copy's answer, and that each route runs the right handler.
+- SQL: the proofs see which row is asked for and which values are saved, but not what a statement does. Nothing is proved of the writes that hold, approve or reject a post, add its deliveries, keep a returned mail, set `last_answer`, or add, unsubscribe or reinstate someone.
 
 **Checked on every attempt:** the post is read again, and nothing is sent unless it's approved.
 
