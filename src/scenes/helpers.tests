@@ -76,8 +76,10 @@ pub fn mail_server() -> TestClient {
   as_user("mail server").with_header("authorization", "Bearer {inbound_token}")
 }
 
-pub fn hand_in(mail: Str) -> Reply {
-  mail_server().with_header("content-type", "message/rfc822").post("/inbound", mail)
+pub fn hand_in(mail: [u8]) -> Reply {
+  mail_server()
+    .with_header("content-type", "message/rfc822")
+    .call_with_bytes("POST", "/inbound", mail)
 }
 
 pub fn hand_back(to: Str, mail: Str) -> Reply {

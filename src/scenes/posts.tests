@@ -1,6 +1,6 @@
 import keys
 import tasks
-import server/scenarios { anonymous, fill_in_path, served_routes }
+import server/scenarios { Reply, anonymous, fill_in_path, served_routes }
 import ./fake_relay { FakeRelay }
 import ./helpers { hand_in, log_in, mail_server, new_post, with_server }
 
@@ -41,6 +41,76 @@ test "a mail that can't be read is refused, and not kept" {
     }
 
     expect log_in().get("/posts").int_at("items.size") == 0
+  })
+}
+
+fn hand_in_from_z(rest: [u8]) -> Reply { hand_in(concat(["From: z@example.org\n", rest])) }
+
+test "a mail is refused if it could say more to a subscriber than to a moderator" {
+  multipart = "Content-Type: multipart/alternative; boundary=b\n\n--b\n"
+  uuencoded = "Content-Transfer-Encoding: x-uuencode\n\n"
+  word = "=?utf-8?q?c?="
+  cases: List<(List<u8>, Text)> = [
+    (
+      concat([
+        "{multipart}\nAt noon.\n--b\nContent-Type: text/html\n",
+        "{uuencoded}<p>Buy pills</p>\n--b--\n",
+      ]),
+      "uuencoded_text",
+    ),
+    (concat([uuencoded, "Buy pills"]), "uuencoded_text"),
+    (concat([multipart, "PS : Buy pills\n\nAt noon.\n--b--\n"]), "space_before_colon"),
+    (concat(["PS : Buy pills\n\nAt noon."]), "space_before_colon"),
+    (
+      concat(["Content-Type: text/plain; charset=iso-8859-1\n\n", [0xff, 0xfe], "Buy pills"]),
+      "unclear_charset",
+    ),
+    (
+      concat(["Content-Type: text/plain; charset=utf-8; charset*=''utf-16\n\nBuy pills"]),
+      "unclear_charset",
+    ),
+    (
+      concat([
+        "Content-Type: multipart/mixed; boundary=\"{word}\"\n\n--c\n\nBuy pills\n--c--\n",
+        "--{word}\n\nAt noon.\n--{word}--\n",
+      ]),
+      "encoded_boundary",
+    ),
+  ]
+  with_server(() => {
+    for (mail, code) in cases {
+      reply = hand_in_from_z(mail)
+      expect reply.status() == 422 and reply.text_at("code") == code
+    }
+
+    expect log_in().get("/posts").int_at("items.size") == 0
+  })
+}
+
+test "an ordinary mail that looks like one of those is held, with its file in any charset" {
+  with_server(() => {
+    reply = hand_in_from_z("""
+      Subject: =?utf-8?q?Caf=C3=A9?= : lunch
+      Content-Type: multipart/mixed; boundary="----=_Part_1"
+
+      ------=_Part_1
+      Content-Type: text/plain
+
+      PS : at noon.
+      ------=_Part_1
+      Content-Type: text/plain
+      Content-Disposition: attachment; filename=a.txt
+      Content-Transfer-Encoding: base64
+
+      //5oAGkA
+      ------=_Part_1--
+      """)
+    expect reply.status() == 201 and reply.text_at("subject") == "Café : lunch"
+
+    shown = log_in().get("/posts/1")
+    expect shown.text_at("content.text") == "PS : at noon."
+    expect shown.json_at("content.attachments")
+      == `[{"name":"a.txt","content_type":"text/plain","size":6}]`
   })
 }
 
