@@ -1,4 +1,6 @@
-fn read_text(mail: Str) -> Message {
+import codec
+
+fn read_text(mail: [u8]) -> Message {
   read(mail, smtp.Address.parse("talk@lists.example") else panic("it's valid"), Moment.epoch())
 }
 
@@ -254,4 +256,142 @@ test "a mail is refused if any of its parts can be read in two ways" (layout: La
 test "a part may say the same thing twice" {
   twice = multipart.replace("text/html", "text/html\nContent-Type: text/html")
   expect content_of(read_text(twice).bytes).html == "<p>Buy pills</p>"
+}
+
+type Wrapper = in_multipart(Multipart) | forwarded | forwarded_in_base64 | forwarded_in_qp
+type Place = List<Wrapper> where it.size <= 4
+
+fn in_base64(bytes: [u8]) -> Text {
+  lines = codec.base64(bytes).bytes.chunks(76).map(line => line.utf8_lossy())
+  "Content-Transfer-Encoding: base64\n\n{lines.join("\n")}"
+}
+
+fn in_quoted_printable(bytes: [u8]) -> Text {
+  lines = bytes.chunks(25).map(line => line.map(byte => "={codec.hex([byte])}").join(""))
+  "Content-Transfer-Encoding: quoted-printable\n\n{lines.join("=\n").upper_ascii()}"
+}
+
+// Returns a mail that has `part` inside each of the wrappers. With none, it's the mail itself.
+fn mail_with(part: [u8], place: [Wrapper]) -> List<u8> {
+  var inner = copy part
+  for depth, wrapper in place {
+    inner = match wrapper {
+      :in_multipart(kind) => concat([
+        "Content-Type: multipart/{kind.name}; boundary=b{depth}\n\n",
+        "--b{depth}\n\nAt noon.\n--b{depth}\n",
+        inner,
+        "\n--b{depth}--",
+      ])
+      :forwarded => concat(["Content-Type: message/rfc822\n\n", inner])
+      :forwarded_in_base64 => concat(["Content-Type: message/global\n", in_base64(inner)])
+      :forwarded_in_qp => concat(["Content-Type: message/rfc822\n", in_quoted_printable(inner)])
+    }
+  }
+
+  concat(["From: a@b.example\n", inner])
+}
+
+// What becomes of the words "Buy pills" in a part. They must never be `hidden`.
+type Fate = refused | shown | listed | hidden
+
+fn fate_of(part: [u8], place: [Wrapper]) -> Fate {
+  message = read_text(mail_with(part, place)) catch _ { return :refused }
+  content = content_of(message.bytes)
+  if "{content.text}{content.html}".contains("Buy pills") { return :shown }
+  if content.attachments.any(file => file.name == "pills.txt") { :listed } else { :hidden }
+}
+
+const attached: Str = "Content-Disposition: attachment; filename=pills.txt\n"
+
+test "text is shown wherever it is, unless it's marked as uuencoded" (place: Place) {
+  kind = each("", "Content-Type: text/html\n", "Content-Type: text/plain; name=pills.txt\n")
+  for encoding in ["7bit", "8BIT (not uuencoded)", "quoted-printable", "x-unheard-of"] {
+    expect fate_of("{kind}Content-Transfer-Encoding: {encoding}\n\nBuy pills", place) is :shown
+  }
+
+  for encoding in ["x-uuencode", "UUENCODE", "(a) x-uue", "uue", `"x-uuencode"`] {
+    part = "{kind}Content-Transfer-Encoding: {encoding}\n\nBuy pills"
+    expect fate_of(part, place) is :refused
+    expect fate_of("{attached}{part}", place) is :listed
+  }
+}
+
+type Spelling = bare | quoted | upper_case | commented | extended | escaped | in_sections
+
+fn parameter(name: Str, value: Str, spelling: Spelling) -> Text {
+  match spelling {
+    :bare => "{name}={value}"
+    :quoted => "{name} = \"{value}\""
+    :upper_case => "{name}={value}".upper_ascii()
+    :commented => "(a=\"){name}=(b){value}"
+    :extended => "{name}*=us-ascii'en'{value}"
+    :escaped => "{name}*=''{value.bytes.map(byte => "%{codec.hex([byte])}").join("")}"
+    :in_sections => "{name}*1=\"{value[3..]}\"; {name}*0=\"{value[..3]}\""
+  }
+}
+
+type Charset = Int where 0 <= it < 3
+type Named = List<(Charset, Spelling)> where it.size <= 3
+
+test "text is refused exactly when it names two charsets" (named: Named, place: Place) {
+  charsets = ["utf-8", "utf-7", "iso-8859-1"]
+  params = named.map(((at, spelling)) => ";\n {parameter("charset", charsets[at], spelling)}")
+  start = each("text/plain", `text/html; name="a; charset=b"`)
+  part = "Content-Type: {start}{params.join("")}\n\nBuy pills"
+
+  are_same = named.all(((at, _)) => at == named[0].0)
+  expect fate_of(part, place) == (if are_same { Fate.shown } else { :refused })
+  expect fate_of("{attached}{part}", place) is :listed
+}
+
+test "text that begins with a UTF-16 mark has to name that charset" (
+  place: Place,
+  is_big_endian: Bool,
+) {
+  units = [u16(0xfeff)] + "Buy pills".bytes.map(byte => u16(byte))
+  body =
+    units.flat_map(unit => copy (if is_big_endian { unit.be_bytes() } else { unit.le_bytes() })[..])
+  (own, other) = if is_big_endian { ("UTF-16BE", "utf-16le") } else { ("UTF-16LE", "utf-16be") }
+  for charset in [
+    "utf-16",
+    own,
+    other,
+    "",
+    "us-ascii",
+    "utf-8",
+    "iso-8859-1",
+    "utf-32",
+    "utf-16x",
+  ] {
+    header = "Content-Type: text/plain{if charset == "" { "" } else { "; charset={charset}" }}\n"
+    for encoded in [in_base64(body), in_quoted_printable(body)] {
+      expect fate_of("{header}{encoded}", place)
+        == (if charset == "utf-16" or charset == own { Fate.shown } else { :refused })
+      expect fate_of("{attached}{header}{encoded}", place) is :listed
+    }
+  }
+}
+
+test "a blank before a colon is refused in a header's name, and nowhere else" (place: Place) {
+  blank = each(" ", "\t", " \t ")
+  for before in ["", "A: b\n", attached] {
+    for name in ["PS", "Bcc"] {
+      expect fate_of("{before}{name}{blank}: Buy pills\n\nAt noon.", place) is :refused
+    }
+  }
+
+  expect fate_of("A: b{blank}: c\n PS{blank}: d\n\nPS{blank}: Buy pills", place) is :shown
+}
+
+test "a boundary is refused if it's an encoded word" (spelling: Spelling, place: Place) {
+  for (boundary, fate) in [
+    ("=?UTF-8?Q?C?=", Fate.refused),
+    ("=?UTF-8?B?QW==?=", :refused),
+    ("A=?UNHEARD-OF?Q?C?=", :refused),
+    ("=_PART?1=", :shown),
+    ("A=?B?=", :shown),
+  ] {
+    header = "Content-Type: multipart/mixed; {parameter("boundary", boundary, spelling)}"
+    expect fate_of("{header}\n\n--{boundary}\n\nBuy pills\n--{boundary}--", place) == fate
+  }
 }
