@@ -5,6 +5,7 @@ import sha256
 import smtp
 import zone
 import extra/mime
+import ./parts
 
 // `bytes` is both what a moderator reviews and what each subscriber is sent. A mail that's handed
 // to us twice has the same `fingerprint` both times.
@@ -46,14 +47,13 @@ const max_line_bytes = 998  // This is SMTP's limit, without the CR LF.
 
 pub fn read(incoming: [u8], list: smtp.Address, now: Moment) -> Message {
   normalized = as_smtp_lines(incoming)
-  (mail, problems) = mime.parse(normalized, mime.Limits {})
+  (mail, problems) = mime.parse(normalized, parts.limits)
   if problems.first() is some(problem) { fail Unreadable.malformed(problem) }
   if single_headers.any(name => mail.headers.get_all(name).size > 1) {
     fail Unreadable.repeated_header
   }
 
-  each_part(mail, part => if is_ambiguous(part.headers) { fail Unreadable.repeated_header })
-
+  check_parts(mail)
   sender = sender_of(mail.headers) else fail Unreadable.no_single_sender
   fingerprint = fingerprint_of(mail)
   Message {
@@ -90,6 +90,18 @@ fn add_folded(edit out: List<u8>, line: [u8]) {
   out.extend(indent)
   out.extend(rest)
   out.extend("\r\n")
+}
+
+fn check_parts(mail: mime.Part) {
+  // The library's limit starts again for each encoded mail, so they're counted together here.
+  var count = 0
+  problem = parts.visit_all(mail, part => {
+    count += 1
+    if count > parts.limits.max_parts { fail Unreadable.malformed(:too_many_parts) }
+    if is_ambiguous(part.headers) { fail Unreadable.repeated_header }
+  })
+
+  if problem is some(damage) { fail Unreadable.malformed(damage) }
 }
 
 // Returns whether a header says in two different ways how to read its part.
@@ -173,13 +185,13 @@ pub data Attachment { name: Text?, content_type: Text, size: Int }
 // listed as an attachment, or both. The library's `body_parts` won't do, since it picks one
 // version.
 pub fn content_of(bytes: [u8]) -> Content {
-  (mail, _) = mime.parse(bytes, mime.Limits {})
+  (mail, _) = mime.parse(bytes, parts.limits)
   var text = List<Text>(), html = List<Text>(), attachments = List<Attachment>()
-  each_part(mail, part => {
+  _ = parts.visit_all(mail, part => {
     if part.is_multipart and not part.parts.is_empty() { return }
 
     (name, content_type) = (part.headers.file_name(), part.headers.content_type())
-    is_shown = content_type is "text/plain" | "text/html" and not is_attached(part.headers)
+    is_shown = parts.is_shown(part.headers)
     if is_shown {
       edit shown = if content_type == "text/html" { html } else { text }
       shown.push(part.text_lossy())
@@ -191,15 +203,4 @@ pub fn content_of(bytes: [u8]) -> Content {
   })
 
   Content { text: text.join("\n"), html: html.join("\n"), attachments }
-}
-
-// Visits a part and all that's inside it, including the parts of a forwarded mail.
-fn each_part<E>(part: mime.Part, visit: fn(mime.Part) fails E) {
-  visit(part)
-  for inner in part.parts { each_part(inner, visit) }
-}
-
-fn is_attached(headers: mime.Headers) -> Bool {
-  disposition = headers.get("content-disposition") else return false
-  disposition.cut(';').0.trim().equals_no_case_ascii("attachment")
 }

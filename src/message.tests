@@ -303,6 +303,35 @@ fn fate_of(part: [u8], place: [Wrapper]) -> Fate {
 
 const attached: Str = "Content-Disposition: attachment; filename=pills.txt\n"
 
+test "an encoded mail that's forwarded is shown, and listed as well" {
+  message = read_text(mail_with("Subject: Hi\n\nBuy pills", [:forwarded_in_base64]))
+  expect content_of(message.bytes) == Content {
+    text: "Buy pills",
+    html: "",
+    attachments: [Attachment { name: none, content_type: "message/global", size: 22 }],
+  }
+}
+
+fn multipart_of(count: Int, part: Str = "\n") -> Text {
+  "Content-Type: multipart/mixed; boundary=m{count}\n\n{"--m{count}\n{part}\n".repeat(count)}--m{count}--"
+}
+
+test "a forwarded mail may be cut short but not damaged, whether or not it's encoded" {
+  place = [each(Wrapper.forwarded, :forwarded_in_base64, :forwarded_in_qp), :in_multipart(:mixed)]
+  expect fate_of(multipart_of(1, "\nBuy pills").trim_suffix("--m1--"), place) is :shown
+  expect fate_of("A: b\nBuy pills\nC: d\n\nAt noon.", place) is :refused
+}
+
+test "encoded mails don't get round the limits on nesting and on parts" {
+  expect fate_of("\nBuy pills", List.filled(4, Wrapper.forwarded_in_base64)) is :shown
+  too_deep = mail_with("\nBuy pills", List.filled(5, Wrapper.forwarded_in_base64))
+  expect read_text(too_deep) fails :malformed(:too_deep)
+
+  forwarded = "Content-Type: message/rfc822\n{in_base64(multipart_of(5000))}"
+  _ = read_text(mail_with(multipart_of(1, forwarded), []))
+  expect read_text(mail_with(multipart_of(2, forwarded), [])) fails :malformed(:too_many_parts)
+}
+
 test "text is shown wherever it is, unless it's marked as uuencoded" (place: Place) {
   kind = each("", "Content-Type: text/html\n", "Content-Type: text/plain; name=pills.txt\n")
   for encoding in ["7bit", "8BIT (not uuencoded)", "quoted-printable", "x-unheard-of"] {
