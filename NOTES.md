@@ -16,12 +16,16 @@ None.
 10. Mail that's handed to `/returns` never becomes a post.
 11. Resending a post queues exactly as many copies as it says, all of that post. If it fails, it queues none.
 12. Resends of a post and reviews that come at the same time never queue one failed attempt twice.
+13. A moderator is shown all of a new post's text parts.
 
 ## Other rules
 - A post goes to those who are active when it's approved, and still are when their turn comes. Someone who joins or is reinstated later isn't sent what they missed.
 - Anyone may post, subscriber or not. The From header is shown as the sender wrote it, and isn't verified.
 - A mail that's handed in again, with the same Message-ID, From, Date, Subject, Content-Type and body, is the same post, even if it has no Message-ID and no Date. The reply is then 200 and not 201.
 - A mail gets 422 if its MIME structure is damaged, it repeats its Subject, Content-Type or Content-Transfer-Encoding, or it isn't from exactly one address. So does one with a part that has two boundaries, or two different values for either of those Content headers or for Content-Disposition.
+- The charsets that a part names are those in its Content-Type, and not in an HTML `<meta>`. Two differ if their names do, apart from case. A UTF-16 byte order mark needs `utf-16`, or whichever of `utf-16le` and `utf-16be` it agrees with.
+- A forwarded mail that's in base64 or quoted-printable is checked and shown like any other, and is listed in `attachments` too. Five of those, one inside another, get 422.
+- A post that's been held isn't checked again, so one that an older build took can still be read, approved and sent. If it's handed in again, it gets 422 where a new mail would.
 - A post goes out as it came in, but without Bcc, requests for receipts, return paths and other lists' headers. It gains List-Id, List-Post and Precedence, and a Message-ID and a Date if it had none.
 - A line of over 998 bytes is folded as the post comes in, so the moderator reads what's sent. It's broken before a space where it has one, and otherwise gains a space.
 - A post's `text` and `html` have every version of its text, and that of any mail that it forwards. Each other part is listed in `attachments`, and isn't opened. Text outside a multipart's parts isn't shown. The whole message can be downloaded.

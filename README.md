@@ -12,6 +12,21 @@ An HTTP service on Postgres that runs one moderated mailing list. It holds each 
 
 A delivery is `sending` during an attempt, and `skipped` if its subscriber is no longer active when its turn comes. A report that comes back by mail can later make it `bounced` or `returned`. NOTES.md has the finer rules.
 
+## Posts that get 422
+
+Mail programs differ in how they read some mail, so a subscriber could see words that the moderator wasn't shown. A mail gets 422, and isn't held, if it, a part of it or a mail that it forwards has any of these:
+
+| `code` | What it has |
+|-|-|
+| `uuencoded_text` | Text, HTML or a forwarded mail that's marked as uuencoded |
+| `unclear_charset` | Text or HTML that names two different charsets, or begins with a UTF-16 byte order mark without naming UTF-16 as its charset |
+| `space_before_colon` | A header line with a space or a tab between its name and its colon |
+| `encoded_boundary` | A boundary that's written as an encoded word, such as `=?utf-8?q?c?=` |
+
+The first two don't apply to an attached file, which may be in any charset. A mail also gets 422 if its structure is damaged, it repeats certain headers, or it isn't from exactly one address, as NOTES.md says.
+
+**Mail programs may still differ in other ways,** so these rules can't promise that everyone reads what the moderator did. `GET /posts/:id/message` has the bytes that are sent.
+
 ## Which refusals count
 
 A permanent refusal only adds to a score if its codes say that it's about that subscriber's mailbox.

@@ -5,6 +5,7 @@ import sha256
 import smtp
 import zone
 import extra/mime
+import ./charsets
 import ./parts
 
 // `bytes` is both what a moderator reviews and what each subscriber is sent. A mail that's handed
@@ -19,7 +20,14 @@ pub data Message {
 
 // Mail programs differ in how they read these, so a subscriber could be shown something that the
 // moderator wasn't.
-pub type Unreadable = malformed(mime.RecoverableError) | repeated_header | no_single_sender
+pub type Unreadable =
+  | malformed(mime.RecoverableError)
+  | repeated_header
+  | no_single_sender
+  | space_before_colon
+  | encoded_boundary
+  | uuencoded_text
+  | unclear_charset
 
 const single_headers: [Str] = ["subject", "content-type", "content-transfer-encoding"]
 const part_headers: [Str] = ["content-type", "content-transfer-encoding", "content-disposition"]
@@ -98,10 +106,49 @@ fn check_parts(mail: mime.Part) {
   problem = parts.visit_all(mail, part => {
     count += 1
     if count > parts.limits.max_parts { fail Unreadable.malformed(:too_many_parts) }
-    if is_ambiguous(part.headers) { fail Unreadable.repeated_header }
+    check_part(part)
   })
 
   if problem is some(damage) { fail Unreadable.malformed(damage) }
+}
+
+fn check_part(part: mime.Part) {
+  headers = part.headers
+  if is_ambiguous(headers) { fail Unreadable.repeated_header }
+  if headers.fields().any(has_blank_before_colon) { fail Unreadable.space_before_colon }
+  if has_encoded_boundary(headers) { fail Unreadable.encoded_boundary }
+
+  is_shown = parts.is_shown(headers)
+  if (is_shown or parts.is_forwarded(headers)) and is_uuencoded(headers) {
+    fail Unreadable.uuencoded_text
+  }
+
+  if is_shown and (charsets.names_two(headers) or charsets.has_stray_mark(part)) {
+    fail Unreadable.unclear_charset
+  }
+}
+
+fn has_blank_before_colon(field: mime.Field) -> Bool { field.raw.cut(':').0 is [.., ' ' | '\t'] }
+
+// An encoded word looks like =?utf-8?q?text?=. The library would decode it, so it's asked for the
+// boundary with ! in place of each ?.
+fn has_encoded_boundary(headers: mime.Headers) -> Bool {
+  content_type = headers.get("content-type") else return false
+  masked =
+    mime.Headers.parse(concat(["Content-Type: ", content_type.replace("?", "!"), "\r\n\r\n"]))
+  boundary = masked.param_lossy("content-type", "boundary") else return false
+  plain = boundary.replace("!", "?").replace("\\", "").lower_ascii()
+  word = plain.cut_text("=?").1 else return false
+  word.contains("?q?") or word.contains("?b?")
+}
+
+// Other mail programs know more names for it than the library does.
+fn is_uuencoded(headers: mime.Headers) -> Bool {
+  match headers.transfer_encoding() {
+    :uuencode => true
+    :unknown => (headers.get("content-transfer-encoding") else []).lower_ascii().contains("uue")
+    :identity | :base64 | :quoted_printable => false
+  }
 }
 
 // Returns whether a header says in two different ways how to read its part.

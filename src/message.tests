@@ -362,15 +362,37 @@ fn parameter(name: Str, value: Str, spelling: Spelling) -> Text {
 type Charset = Int where 0 <= it < 3
 type Named = List<(Charset, Spelling)> where it.size <= 3
 
-test "text is refused exactly when it names two charsets" (named: Named, place: Place) {
+test "text is refused if it names two charsets, and shown if it names one" (
+  named: Named,
+  place: Place,
+) {
   charsets = ["utf-8", "utf-7", "iso-8859-1"]
   params = named.map(((at, spelling)) => ";\n {parameter("charset", charsets[at], spelling)}")
   start = each("text/plain", `text/html; name="a; charset=b"`)
   part = "Content-Type: {start}{params.join("")}\n\nBuy pills"
 
-  are_same = named.all(((at, _)) => at == named[0].0)
-  expect fate_of(part, place) == (if are_same { Fate.shown } else { :refused })
+  // One charset may be given twice, but the library can't read sections that have two beginnings.
+  starred = named.map(each => each.1).filter(each => each is :extended | :escaped | :in_sections)
+  is_garbled = starred.size > 1 and starred.has(:in_sections)
+  match fate_of(part, place) {
+    :shown => expect named.all(each => each.0 == named[0].0)
+    fate => expect fate is :refused and (is_garbled or named.any(each => each.0 != named[0].0))
+  }
+
   expect fate_of("{attached}{part}", place) is :listed
+}
+
+test "one charset isn't taken for two, however sloppily it's written" {
+  params = each(
+    "; charset=us-ascii (Plain text)",
+    "; charset=utf-8 (plain; text); format=flowed",
+    `; charset="utf-8" format=flowed;`,
+    `; charset=3D"utf-8"`,
+    " charset=utf-8",
+    "; charset=",
+    "; name=charset.txt; charset=utf-8",
+  )
+  expect fate_of("Content-Type: text/plain{params}\n\nBuy pills", []) is :shown
 }
 
 test "text that begins with a UTF-16 mark has to name that charset" (

@@ -65,6 +65,16 @@ fn refusal(why: Unreadable) -> error.Error {
     :no_single_sender => {
       error.new(422, "The mail has to be from exactly one address.", code: "no_single_sender")
     }
+    :space_before_colon => {
+      error.new(422, "A header has a space or a tab before its colon.", code: "space_before_colon")
+    }
+    :encoded_boundary => {
+      error.new(422, "A boundary is written as an encoded word.", code: "encoded_boundary")
+    }
+    :uuencoded_text => error.new(422, "The mail's text is uuencoded.", code: "uuencoded_text")
+    :unclear_charset => {
+      error.new(422, "The mail's text gives two different charsets.", code: "unclear_charset")
+    }
   }
 }
 

@@ -1,0 +1,77 @@
+// What a part says about its charset.
+import extra/mime
+
+// Returns the name that the library goes by, in lowercase, or "" if there's none.
+pub fn name_in(headers: mime.Headers) -> Text {
+  name = headers.param_strict("content-type", "charset") catch _ { return "unreadable" }
+  (name else "").trim().lower_ascii()
+}
+
+// Returns whether the text begins with a UTF-16 byte order mark that its charset doesn't call for.
+// Some mail programs then go by the mark, and others by the name.
+pub fn has_stray_mark(part: mime.Part) -> Bool {
+  match part.decoded_body_lossy() {
+    [0xff, 0xfe, ..] => name_in(part.headers) is not "utf-16" | "utf-16le"
+    [0xfe, 0xff, ..] => name_in(part.headers) is not "utf-16" | "utf-16be"
+    else => false
+  }
+}
+
+// The library only gives the charset that it prefers, so this hands it each parameter by itself.
+// The numbered sections of one (RFC 2231) go together.
+pub fn names_two(headers: mime.Headers) -> Bool {
+  content_type = (headers.get("content-type") else return false).lower_ascii()
+  preferred = name_in(headers)
+  var sections = Map<u64, [u8]>()
+  for param in split_params(content_type) {
+    if section_number(param) is some(number) {
+      if sections.get_or_insert(number, param) != param { return true }
+    } else if param.contains("charset") and names_another(param, preferred) {
+      return true
+    }
+  }
+
+  names_another(sections.values().join(";"), preferred)
+}
+
+fn names_another(params: [u8], preferred: Str) -> Bool {
+  name = name_in(mime.Headers.parse(concat(["Content-Type: text/plain;", params, "\r\n\r\n"])))
+
+  // If a comment has a semicolon, its start is left on the name.
+  name != "" and name != preferred and name.cut('(').0.trim() != preferred
+}
+
+fn section_number(param: [u8]) -> u64? {
+  rest = try param.cut_bytes("charset*").1
+  rest[..rest.skip(0, digits)].to_u64()
+}
+
+const digits = ascii_set("0123456789")
+
+// After a comment, a backslash or a misplaced quote, mail programs differ on what's in quotes.
+type Position = in_name | before_value | in_value | in_quotes | in_doubt
+
+// Splits a field at each semicolon that any mail program might.
+fn split_params(field: [u8]) -> List<[u8]> {
+  var params = List<[u8]>(), start = 0, position = Position.in_name
+  for at, byte in field {
+    if byte == ';' and position is not :in_quotes {
+      params.push(field[start..at].trim())
+      start = at + 1
+    }
+
+    position = match (position, byte) {
+      (:in_doubt, _) | (_, '\\') => :in_doubt
+      (:in_quotes, '"') => :in_value
+      (:in_quotes, _) | (:before_value, '"') => :in_quotes
+      (_, '"' | '(') => :in_doubt
+      (_, ';') => :in_name
+      (:in_name, '=') | (:before_value, ' ' | '\t') => :before_value
+      (:in_name, _) => :in_name
+      else => :in_value
+    }
+  }
+
+  params.push(field[start..].trim())
+  params
+}
