@@ -1,8 +1,9 @@
 import json
 import keys
-import server/scenarios { anonymous, as_user }
+import server/scenarios { TestClient, anonymous, as_user, start }
+import server/test_db
 import ./fake_relay { FakeRelay }
-import ./helpers { credentials, log_in, password, with_server }
+import ./helpers { credentials, log_in, new_post, password, with_server }
 
 with scenarios, Keys, keys.KeyChecks = helpers.fake_keys(), FakeRelay = fake_relay.new()
 
@@ -42,5 +43,37 @@ test "a session ends with a new password, or by logging out" {
 
     expect after.post("/logout", "").status() == 204
     expect after.get("/moderators").status() == 401
+  })
+}
+
+fn id_of(name: Str) -> Text {
+  found = test_db.rows("select name, id from st_member").first_where(row => row[0] == some(name))
+  (found else panic("they have an account"))[1] else panic("it has an id")
+}
+
+fn disable(by: TestClient, name: Str) -> Int { by.delete("/moderators/{id_of(name)}").status() }
+
+test "a new admin locks out an earlier one, whose decisions still name them" {
+  with_server(() => {
+    (admin, post) = (log_in(), new_post("Lunch"))
+    expect admin.post("{post}/approve", "").status() == 200
+
+    start(["ADMIN_NAME=second", "ADMIN_PASSWORD=a new password"])
+    second = as_user("second")
+      .with_login(anonymous().post("/login", credentials("second", "a new password")))
+    expect disable(admin, "second") == 403 and disable(second, "second") == 403
+    expect disable(second, "admin") == 204
+    expect admin.get("/posts").status() == 401
+    expect anonymous().post("/login", credentials("admin")).status() == 403
+    expect second.get(post).text_at("decided_by") == id_of("admin")
+
+    start(["ADMIN_NAME=admin"])
+    for secret in [password, "a new password"] {
+      expect anonymous().post("/login", credentials("admin", secret)).status()
+        == (if secret == password { 403 } else { 401 })
+    }
+
+    start(["ADMIN_NAME=third", "ADMIN_PASSWORD={password}"])
+    expect disable(log_in("third"), "second") == 204
   })
 }
