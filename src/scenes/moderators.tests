@@ -1,9 +1,13 @@
 import json
 import keys
-import server/scenarios { TestClient, anonymous, as_user, start }
+import sql
+import tasks
+import server/db { Schema }
+import server/scenarios { TestClient, anonymous, as_user, fill_in_path, served_routes, start, wait }
 import server/test_db
+import ../database
 import ./fake_relay { FakeRelay }
-import ./helpers { credentials, log_in, new_post, password, with_server }
+import ./helpers { credentials, log_in, new_post, password, with_rows, with_server }
 
 with scenarios, Keys, keys.KeyChecks = helpers.fake_keys(), FakeRelay = fake_relay.new()
 
@@ -75,5 +79,120 @@ test "a new admin locks out an earlier one, whose decisions still name them" {
 
     start(["ADMIN_NAME=third", "ADMIN_PASSWORD={password}"])
     expect disable(log_in("third"), "second") == 204
+  })
+}
+
+// Two admins and a moderator from before admins had ranks. Ids are in order of joining, and rows
+// needn't be.
+const earlier_rows: Sql = """
+  insert into st_member (id, name, login_name, role, stamp) values
+    ('m03', 'bob', 'bob', 1, ''), ('m01', 'ann', 'ann', 1, ''), ('m02', 'mo', 'mo', 0, '')
+  """
+
+// A password only matches a hash that was made in the same test.
+fn share_admins_password() {
+  with db.Pool = db.new_pool(), db.Db = test_db.of_scene() {
+    _ = db.execute(
+      "update st_member set stamp = (select stamp from st_member where name = 'admin')"
+    )
+  }
+}
+
+const names: [Str] = ["ann", "mo", "bob", "admin", "cy", "dee"]
+type Name = Int where 0 <= it < 6
+type Action = restart_as(Name) | try_to_disable(Name, Name)
+type Actions = List<Action> where it.size <= 8
+
+fn check_history(actions: [Action]) {
+  with_rows([earlier_rows], database.Migrations.steps[..49], () => {
+    share_admins_password()
+    var admins: List<Str> = ["ann", "bob", "admin"], disabled = Set<Text>()
+    var clients = Map.of(names[..4], name => (Text(name), log_in(name)))
+    for action in actions {
+      match action {
+        :restart_as(at) => {
+          start(["ADMIN_NAME={names[at]}"])
+          if not clients.has(names[at]) {
+            admins.push(names[at])
+            clients[names[at]] = log_in(names[at])
+          }
+        }
+        :try_to_disable(by, whom) => {
+          (caller, target) = (names[by], names[whom])
+          if not clients.has(target) { continue }
+          client = clients.get(caller) else continue
+          is_later = admins.find(caller) is some(own) and own > (admins.find(target) else -1)
+          status = if disabled.has(caller) { 401 } else if is_later { 204 } else { 403 }
+          expect disable(client, target) == status
+          if status == 204 { disabled.add(target) }
+        }
+      }
+
+      for name, client in clients {
+        expect client.get("/posts").status() == (if disabled.has(name) { 401 } else { 200 })
+      }
+    }
+
+    for name, _ in clients {
+      expect anonymous().post("/login", credentials(name)).status()
+        == (if disabled.has(name) { 403 } else { 200 })
+    }
+
+    // Whatever has happened, the newest admin can still get in, and lock everyone else out.
+    newest = admins[admins.size - 1]
+    for name, _ in clients {
+      expect disable(log_in(newest), name) == (if name == newest { 403 } else { 204 })
+    }
+  })
+}
+
+test "an admin can disable just the moderators, and the admins before them" (actions: Actions) {
+  check_history(actions)
+}
+
+test "that holds for every pair, on a database that had several admins already" {
+  by = each(0..6)
+  check_history(
+    [Action.restart_as(4), :restart_as(5), :restart_as(1), :restart_as(0)]
+      + List.filled_by(6, whom => Action.try_to_disable(by, whom))
+  )
+}
+
+test "two admins try to disable each other at once, and the later one is left" {
+  with_server(() => {
+    start(["ADMIN_NAME=second"])
+    calls = [(log_in(), id_of("second")), (log_in("second"), id_of("admin"))]
+    replies = tasks.map(calls, ((by, id)) => by.delete("/moderators/{id}"))
+    expect replies[0].status() is 401 | 403 and replies[1].status() == 204
+    expect calls.map(call => call.0.get("/posts").status()) == [401, 200]
+  })
+}
+
+test "a disabled admin can call no route, or finish a call that they'd begun" {
+  passwords =
+    json.object().put("old_password", password).put("new_password", "a stolen one").finish()
+  (path, body) = each(
+    ("/moderators", credentials("eve")),
+    ("/subscribers", Text(`{"address":"eve@example.com"}`)),
+    ("/password", passwords),
+  )
+  with_server(() => {
+    start(["ADMIN_NAME=second"])
+    (admin, second) = (log_in(), log_in("second"))
+    (begun, _) = tasks.all(
+      () => admin.with_slow_body(10s).post(path, body),
+      () => {
+        wait(2s)
+        expect disable(second, "admin") == 204
+      },
+    )
+    expect begun.status() == 401
+    expect second.get("/moderators").int_at("items.size") == 2
+    expect second.get("/subscribers").int_at("items.size") == 0
+
+    for (method, pattern) in served_routes() {
+      if pattern == "/login" or pattern == "/healthz" { continue }
+      expect admin.call(method, fill_in_path(pattern, ["1"])[0], "").status() == 401
+    }
   })
 }
