@@ -17,6 +17,7 @@ None.
 11. Resending a post queues exactly as many copies as it says, all of that post. If it fails, it queues none.
 12. Resends of a post and reviews that come at the same time never queue one failed attempt twice.
 13. A moderator is shown all of a new post's text parts.
+14. A disabled admin can do nothing more, and the newest admin can't be disabled.
 
 ## Other rules
 - A post goes to those who are active when it's approved, and still are when their turn comes. Someone who joins or is reinstated later isn't sent what they missed.
@@ -30,6 +31,7 @@ None.
 - A line of over 998 bytes is folded as the post comes in, so the moderator reads what's sent. It's broken before a space where it has one, and otherwise gains a space.
 - A post's `text` and `html` have every version of its text, and that of any mail that it forwards. Each other part is listed in `attachments`, and isn't opened. Text outside a multipart's parts isn't shown. The whole message can be downloaded.
 - A post's `subject` and `sender_name` show their first 1,000 bytes, with control characters as spaces.
+- Admins that an older build added also rank in the order that they joined. The `role` in a login's reply is 1 for the first admin, and one more for each later one.
 - A subscriber's address is ASCII, and two that differ only in case are the same. Adding one that's known gets 409, even if they have left, so reinstate them instead.
 - A subscriber is sent one copy at a time, and posts may reach them out of order. Posts that are approved together reach them about two seconds apart. An attempt that has begun isn't stopped by unsubscribing, or by a report that suspends them.
 - If the threshold is lowered, someone who is at or over it is suspended when their next delivery is due. Raising it reinstates nobody.

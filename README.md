@@ -80,7 +80,7 @@ Build it with `stet build`, which writes tmp/main. It needs Postgres 14 or later
 | `INBOUND_TOKEN` | The secret of the mail server that hands in posts, of at least 16 bytes |
 | `SMTP` | The relay's HOST:PORT. It has to offer TLS, unless it's on this machine and needs no login |
 | `SMTP_LOGIN` | user:password@HOST, if the relay needs it |
-| `ADMIN_NAME`, `ADMIN_PASSWORD` | The first moderator, who adds the others |
+| `ADMIN_NAME`, `ADMIN_PASSWORD` | An admin, who adds and disables moderators. They're added at the start, unless that name has an account |
 | `BOUNCE_THRESHOLD` | The score that suspends a subscriber. The default is 3 |
 | `BOUNCE_ADDRESS` | Each copy's envelope sender, before its tag is added. The default is the list's address. To leave room for the tag, it can have up to 31 bytes before its @ and 221 in all, or the server won't start |
 | `HOST`, `PORT`, `HOSTS` | Where it listens (127.0.0.1:8080), and the names that it answers to |
@@ -124,6 +124,17 @@ That runs this script, which needs curl 7.87 or later. /etc/list/authorization h
       --data-binary @- -H 'Content-Type: message/rfc822' -H @/etc/list/authorization)
     case $status in 200 | 201) exit 0 ;; 413) exit 65 ;; *) exit 75 ;; esac
 
+## If an admin's password is lost or stolen
+
+Changing `ADMIN_PASSWORD` alone does nothing, since a restart never changes an account that exists. Add a new admin instead, who can disable any that came before them:
+
+1. Restart with a new `ADMIN_PASSWORD`, and an `ADMIN_NAME` that no account has, not even a moderator's or a disabled one.
+2. Log in with those, and find the old admin's `id` in `GET /moderators`. If you can't log in, the name may be taken, so try another.
+3. Call `DELETE /moderators/:id`. Their sessions end and they can't log in, but their decisions still name them.
+4. If the password was stolen, look at `GET /moderators` again, and disable any account that the thief may have added.
+
+An admin gets 403 for disabling themselves or a later admin, so the newest can't be disabled. A disabled account stays so, even after a restart with its name.
+
 ## Routes
 
 `POST /inbound` and `POST /returns` take the mail server's token, `/login` and `/healthz` are public, and the rest take a moderator's token. The lists of posts, subscribers, deliveries and returned mail come in pages of up to 100: pass a page's `next` as `?after=`.
@@ -143,7 +154,7 @@ That runs this script, which needs curl 7.87 or later. /etc/list/authorization h
 | `POST /returns?to=` | Keeps the raw mail in the body, of up to 12 MiB. Answers with its `id`, `received_at`, `effect` and any `delivery_id` |
 | `GET /returns?effect=&delivery_id=`, `GET /returns/:id/message` | Lists returned mail, or downloads one as it came in |
 | `POST /login`, `POST /logout`, `POST /password` | Take `{"name", "password"}`, nothing, and `{"old_password", "new_password"}` |
-| `GET /moderators`, `POST /moderators`, `DELETE /moderators/:id` | Lists them. An admin also adds `{"name", "password"}`, or disables one |
+| `GET /moderators`, `POST /moderators`, `DELETE /moderators/:id` | Lists them. An admin also adds `{"name", "password"}`, or disables a moderator or an earlier admin |
 
 ## How sure it is
 

@@ -408,5 +408,24 @@ pub Migrations is db.Schema {
         """,
     ),
     db_rules.drop("score_counts_the_bounces"),
+
+    // The library lets an admin disable anyone with a lower role, so each admin's is one more than
+    // the last one's. The lock keeps two servers that start together from giving the same role.
+    // Members' ids are in the order that they joined.
+    db.step(
+      "rank_admins",
+      """
+        create function rank_new_admin() returns trigger language plpgsql as $$ begin
+          perform pg_advisory_xact_lock(hashtext('rank_new_admin'));
+          new.role := (select coalesce(max(role), 0) + 1 from st_member);
+          return new;
+        end $$;
+        create trigger rank_new_admin before insert on st_member for each row
+          when (new.role > 0) execute function rank_new_admin();
+        update st_member set role = (
+          select count(*) from st_member admin where admin.role > 0 and admin.id <= st_member.id)
+        where role > 0
+        """,
+    ),
   ]
 }

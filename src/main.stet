@@ -89,7 +89,7 @@ fn main() {
 
   var opened = db.open_from_settings(db.all_read_committed())
   opened.migrate<database.Migrations>()
-  with Db = opened { moderators.add_first_admin() }
+  with Db = opened { moderators.add_admin_from_settings() }
 
   cores.each(config.core_count(port), _ => {
     through = relay.from_settings()

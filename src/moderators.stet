@@ -10,12 +10,14 @@ import server/verbs { Verbs }
 
 pub const accounts: members_sql.Accounts = members_sql.Accounts {}
 
-// Everyone who has an account is a moderator. An admin also manages the others' accounts.
+// Everyone who has an account is a moderator. An admin also manages the others' accounts, and those of
+// earlier admins. `admin_role` is the first admin's, and the migration `rank_admins` gives each later
+// one a higher role as they're added.
 pub type Moderator = SignedIn<Text>
 pub const admin_role = 1
 
 // Each name is only ever added once, so this is safe to repeat if the database's connection breaks.
-pub fn add_first_admin() {
+pub fn add_admin_from_settings() {
   backoff.retry(
     () => members.add_admin_from_env("ADMIN_NAME", "ADMIN_PASSWORD", accounts, role: admin_role),
     should_retry: e => e.status > 500,

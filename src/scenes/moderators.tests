@@ -176,17 +176,21 @@ test "a disabled admin can call no route, or finish a call that they'd begun" {
     ("/subscribers", Text(`{"address":"eve@example.com"}`)),
     ("/password", passwords),
   )
+
+  // After a long wait the library checks the session again, and drops a call whose session has
+  // ended.
+  (time, status) = each((1s, 401), (10s, 503))
   with_server(() => {
     start(["ADMIN_NAME=second"])
     (admin, second) = (log_in(), log_in("second"))
     (begun, _) = tasks.all(
-      () => admin.with_slow_body(10s).post(path, body),
+      () => admin.with_slow_body(time).post(path, body),
       () => {
-        wait(2s)
+        wait(time / 2)
         expect disable(second, "admin") == 204
       },
     )
-    expect begun.status() == 401
+    expect begun.status() == status
     expect second.get("/moderators").int_at("items.size") == 2
     expect second.get("/subscribers").int_at("items.size") == 0
 
