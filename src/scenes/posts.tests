@@ -1,3 +1,4 @@
+import codec
 import keys
 import tasks
 import server/scenarios { Reply, anonymous, fill_in_path, served_routes }
@@ -111,6 +112,36 @@ test "an ordinary mail that looks like one of those is held, with its file in an
     expect shown.text_at("content.text") == "PS : at noon."
     expect shown.json_at("content.attachments")
       == `[{"name":"a.txt","content_type":"text/plain","size":6}]`
+  })
+}
+
+const phrase: Str = "今天中午我们一起吃饭"
+
+fn in_gb2312(repeats: Int) -> List<u8> {
+  bytes = codec.from_hex("bdf1ccecd6d0cee7ced2c3c7d2bbc6f0b3d4b7b9".repeat(repeats))
+  bytes else panic("it's hex")
+}
+
+fn hand_in_8bit(charset: Str, body: [u8]) -> Reply {
+  header = "Content-Type: text/plain; charset={charset}\nContent-Transfer-Encoding: 8bit\n\n"
+  hand_in_from_z(concat([header, body]))
+}
+
+test "a long paragraph in Chinese is refused, unless it's in UTF-8 or fits on a line" {
+  with_server(() => {
+    mo = log_in()
+    refused = hand_in_8bit("gb2312", in_gb2312(80))
+    expect refused.status() == 422 and refused.text_at("code") == "line_too_long"
+    expect mo.get("/posts").int_at("items.size") == 0
+
+    expect hand_in_8bit("utf-8", phrase.repeat(80)).status() == 201
+    expect mo.get("/posts/1").text_at("content.text").replace("\r\n ", "")
+      == "{phrase.repeat(80)}\r\n"
+    expect mo.get("/posts/1/message").body.lines().all(line => line.size <= 998)
+
+    expect hand_in_8bit("gb2312", in_gb2312(40)).status() == 201
+    expect mo.get("/posts/2").text_at("content.text") == "{phrase.repeat(40)}\r\n"
+    expect mo.get("/posts/2/message").bytes().ends_with(concat(["\r\n\r\n", in_gb2312(40), "\r\n"]))
   })
 }
 
