@@ -16,7 +16,7 @@ None.
 10. Mail that's handed to `/returns` never becomes a post.
 11. Resending a post queues exactly as many copies as it says, all of that post. If it fails, it queues none.
 12. Resends of a post and reviews that come at the same time never queue one failed attempt twice.
-13. A moderator is shown all of a new post's text parts.
+13. A moderator is shown all of a new post's text parts, and folding changes none of their characters.
 14. A disabled admin can do nothing more, and the newest admin can't be disabled.
 
 ## Other rules
@@ -28,7 +28,7 @@ None.
 - A forwarded mail that's in base64 or quoted-printable is checked and shown like any other, and is listed in `attachments` too. Five of those, one inside another, get 422.
 - A post that's been held isn't checked again, so one that an older build took can still be read, approved and sent. If it's handed in again, it gets 422 where a new mail would.
 - A post goes out as it came in, but without Bcc, requests for receipts, return paths and other lists' headers. It gains List-Id, List-Post and Precedence, and a Message-ID and a Date if it had none.
-- A line of over 998 bytes is folded as the post comes in, so the moderator reads what's sent. It's broken before a space where it has one, and otherwise gains a space.
+- A line of over 998 bytes is folded as the post comes in, so the moderator reads what's sent. It's broken before a space where it has one, and otherwise gains a space. README.md says which lines get 422 instead, and that goes for an attached file's too.
 - A post's `text` and `html` have every version of its text, and that of any mail that it forwards. Each other part is listed in `attachments`, and isn't opened. Text outside a multipart's parts isn't shown. The whole message can be downloaded.
 - A post's `subject` and `sender_name` show their first 1,000 bytes, with control characters as spaces.
 - Admins that an older build added also rank in the order that they joined. The `role` in a login's reply is 1 for the first admin, and one more for each later one.

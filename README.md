@@ -27,6 +27,18 @@ The first two don't apply to an attached file, which may be in any charset. A ma
 
 **Mail programs may still differ in other ways,** so these rules can't promise that everyone reads what the moderator did. `GET /posts/:id/message` has the bytes that are sent.
 
+### Long lines
+
+SMTP limits a line to **998 bytes**. A longer one is folded: it gains a break, and a space if it has none to break at. That's only done where it's sure to keep every character:
+
+- ASCII or UTF-8 in 7bit or 8bit, if its part names either of those or no charset.
+- Text in 7bit or 8bit that's labeled ISO-8859, Windows-125x or KOI8.
+- A line of plain ASCII in a part that's labeled GB2312, GBK, GB18030, Big5, Shift_JIS, EUC-JP, EUC-KR or ISO-2022-JP.
+- Anything in base64.
+- A header in UTF-8, or in the ISO-8859, Windows-125x or KOI8 that its part names. If it has an encoded word, it needs a space to break at.
+
+Any other line of over 998 bytes gets 422 with `line_too_long`, such as a long paragraph in GB2312, or any in quoted-printable. A mail also gets 422 if a break would change where a part ends, or how it's read. The author can send it again in UTF-8 or base64, or with shorter lines.
+
 ## Which refusals count
 
 A permanent refusal only adds to a score if its codes say that it's about that subscriber's mailbox.

@@ -7,6 +7,26 @@ pub fn name_in(headers: mime.Headers) -> Text {
   (name else "").trim().lower_ascii()
 }
 
+// `utf8` includes ASCII, and text with no charset. In a `multibyte` charset, a line that looks like
+// ASCII is ASCII. That isn't so of an `other`, such as UTF-7 or UTF-16.
+pub type Family = utf8 | single_byte | multibyte | other
+
+const utf8_names: [Str] = ["", "utf-8", "utf8", "us-ascii", "ascii", "ansi_x3.4-1968"]
+const single_byte_prefixes: [Str] = ["iso-8859-", "latin", "windows-125", "cp125", "koi8-"]
+
+const multibyte_names: [Str] = [
+  "gb2312", "gbk", "gb18030", "big5", "shift_jis", "euc-jp", "iso-2022-jp", "euc-kr",
+  "ks_c_5601-1987",
+]
+
+pub fn family_of(headers: mime.Headers) -> Family {
+  name = name_in(headers)
+  if names_two(headers) { return :other }
+  if utf8_names.has(name) { return :utf8 }
+  if single_byte_prefixes.any(prefix => name.starts_with(prefix)) { return :single_byte }
+  if multibyte_names.has(name) { :multibyte } else { :other }
+}
+
 // Returns whether the text begins with a UTF-16 byte order mark that its charset doesn't call for.
 // Some mail programs then go by the mark, and others by the name.
 pub fn has_stray_mark(part: mime.Part) -> Bool {

@@ -6,6 +6,7 @@ import smtp
 import zone
 import extra/mime
 import ./charsets
+import ./folding
 import ./parts
 
 // `bytes` is both what a moderator reviews and what each subscriber is sent. A mail that's handed
@@ -19,7 +20,7 @@ pub data Message {
 }
 
 // Mail programs differ in how they read these, so a subscriber could be shown something that the
-// moderator wasn't.
+// moderator wasn't. Or else the mail can't be sent as it was written.
 pub type Unreadable =
   | malformed(mime.RecoverableError)
   | repeated_header
@@ -28,6 +29,7 @@ pub type Unreadable =
   | encoded_boundary
   | uuencoded_text
   | unclear_charset
+  | line_too_long
 
 const single_headers: [Str] = ["subject", "content-type", "content-transfer-encoding"]
 const part_headers: [Str] = ["content-type", "content-transfer-encoding", "content-disposition"]
@@ -51,10 +53,8 @@ const identifying_headers: [Str] = ["message-id", "from", "date", "subject", "co
 // How much of a subject or a name is shown in a list of posts. The message keeps all of it.
 const max_listed_bytes = 1000
 
-const max_line_bytes = 998  // This is SMTP's limit, without the CR LF.
-
 pub fn read(incoming: [u8], list: smtp.Address, now: Moment) -> Message {
-  normalized = as_smtp_lines(incoming)
+  normalized = folding.as_smtp_lines(incoming)
   (mail, problems) = mime.parse(normalized, parts.limits)
   if problems.first() is some(problem) { fail Unreadable.malformed(problem) }
   if single_headers.any(name => mail.headers.get_all(name).size > 1) {
@@ -62,6 +62,8 @@ pub fn read(incoming: [u8], list: smtp.Address, now: Moment) -> Message {
   }
 
   check_parts(mail)
+  if not folding.is_harmless(incoming, mail) { fail Unreadable.line_too_long }
+
   sender = sender_of(mail.headers) else fail Unreadable.no_single_sender
   fingerprint = fingerprint_of(mail)
   Message {
@@ -71,33 +73,6 @@ pub fn read(incoming: [u8], list: smtp.Address, now: Moment) -> Message {
     bytes: concat([header_for_list(mail.headers, list, fingerprint, now), "\r\n", mail.body]),
     fingerprint,
   }
-}
-
-// SMTP ends every line with CR LF, and limits its length. Seeing to both before the mail is parsed
-// means that no new header or part can appear after the moderator has looked.
-fn as_smtp_lines(bytes: [u8]) -> List<u8> {
-  with_lf = bytes.replace("\r\n", "\n").replace("\r", "\n")
-  var out = List<u8>()
-  for line in (with_lf.strip_suffix("\n") else with_lf).split('\n') { add_folded(edit out, line) }
-  out
-}
-
-// Breaks a long line before a space or a tab, so that its links stay whole. A word that's too long
-// for any line is broken between two characters, and gains a space, as a header needs.
-fn add_folded(edit out: List<u8>, line: [u8]) {
-  var rest = line, indent: Str = ""
-  while indent.size + rest.size > max_line_bytes {
-    room = max_line_bytes - indent.size
-    blank = rest[1..=room].find_last_where(byte => byte is ' ' | '\t')
-    end = if blank is some(at) { 1 + at } else { rest[..room].trim_partial_char().size }
-    out.extend(concat([indent, rest[..end], "\r\n"]))
-    rest = rest[end..]
-    indent = if blank is none { " " } else { "" }
-  }
-
-  out.extend(indent)
-  out.extend(rest)
-  out.extend("\r\n")
 }
 
 fn check_parts(mail: mime.Part) {

@@ -561,5 +561,35 @@ test "a long line never changes where a part ends, or how it's read" (padding: P
 
   content = content_of(message.bytes)
   expect unfolded(content.text).contains("Buypills")
-    or content.attachments.any(file => file.name == "pills.txt")
+    or content.attachments.any(file => unfolded(file.name else "") == "pills.txt")
+}
+
+test "a long line of ASCII is folded in any charset that's sure to read it as ASCII" {
+  link = "https://example.org/{"x".repeat(1000)}"
+  for sample in samples {
+    header = "Content-Type: text/plain; charset={sample.charset}\n\n"
+    part = concat([header, sample.line(20).0, "\n{link}\nBuy pills"])
+    expect fate_of(part, []) == (if sample.charset == "utf-7" { Fate.refused } else { :shown })
+  }
+
+  // This one is Japanese, since the line before it doesn't shift back.
+  header = each("", "Content-Type: text/plain; charset=iso-2022-jp\n")
+  expect read_text(mail_with("{header}\n\u{1b}$BCk\n{"Ck".repeat(500)}", [])) fails :line_too_long
+}
+
+test "a line needn't be folded if it has 998 bytes, or is in a mail that's encoded" {
+  header = "Content-Type: text/plain; charset=gb2312\n\nBuy pills\n"
+  line = samples[4].line(1300).0[..998]
+  expect fate_of(concat([header, line]), []) is :shown
+  expect fate_of(concat([header, line, "x"]), []) is :refused
+  expect fate_of(concat([header, line, "x"]), [:forwarded_in_base64]) is :shown
+}
+
+test "a file with a long line is refused if it would be damaged, and isn't in base64" {
+  (header, bytes) = ("{attached}Content-Type: image/png\n", List.filled(1000, u8(0x89)))
+  expect read_text(mail_with(concat([header, "\n", bytes]), [])) fails :line_too_long
+
+  encoded = "{header}Content-Transfer-Encoding: base64\n\n{codec.base64(bytes)}"
+  (mail, _) = mime.parse(read_text(mail_with(encoded, [])).bytes, mime.Limits {})
+  expect mail.decoded_body_strict() == bytes
 }

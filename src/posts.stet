@@ -75,6 +75,9 @@ fn refusal(why: Unreadable) -> error.Error {
     :unclear_charset => {
       error.new(422, "The mail's text gives two different charsets.", code: "unclear_charset")
     }
+    :line_too_long => {
+      error.new(422, "A line of over 998 bytes can't be broken safely.", code: "line_too_long")
+    }
   }
 }
 

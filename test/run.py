@@ -144,7 +144,7 @@ def test_largest_posts(token):
         (b"\n", b"x" * 75 + b"\n"),
         (b"\n", b"\n"),  # This doubles in size, since each line gains a CR.
         (b"\n", b"\x01"),  # This is one line, and six times as large in JSON.
-        (b"Subject: " + b"\x80" * 1_000_000 + b"\n\n", b"x"),
+        (b"Content-Type: text/plain; charset=windows-1252\nSubject: " + b"\x80" * 1_000_000 + b"\n\n", b"x"),
         (parts + b"--b--\n", b"x"),
         (b"Content-Type: message/rfc822\n\n" * 98 + b"\n", b"x" * 75 + b"\n"),
         (b"X-Padding: " + b"x" * 100_000 + b"\n\n", b"Hi\nbegin 644 a\n#86)C\n`\nend\n"),
