@@ -9,7 +9,7 @@ import ../database
 import ./fake_relay { FakeRelay, attempts_for }
 import ./helpers {
   deliveries_become, delivery_statuses, hand_back, log_in, mail_server, publish, report_of, review,
-  standings, standing_of, start_list, with_rows, with_server,
+  standings, standing_of, start_list, subscribe, with_rows, with_server,
 }
 
 with scenarios, Keys, keys.KeyChecks = helpers.fake_keys(), FakeRelay = fake_relay.new()
@@ -82,6 +82,39 @@ test "three reports suspend a subscriber, whose waiting copy is then skipped" {
     move_clock(5m)
     expect deliveries_become("{"accepted bounced accepted ".repeat(3)}accepted skipped accepted")
     expect attempts_for("bob").size == 4
+  })
+}
+
+fn report_with(action: Str, status: Str) -> Text {
+  report_of(status).replace("Action: failed", "Action: {action}")
+}
+
+test "a report with a comment in its Action or Status is scored" {
+  with_server(() => {
+    mo = start_list()
+    send_posts(mo, 1)
+    for i, (name, action, status) in [
+      ("ann", "failed (bad mailbox)", "5.1.1"),
+      ("bob", "failed", "5.1.1(bad mailbox)"),
+      ("cy", "(it (really) has) failed", "(no such user) 5.1.1"),
+    ] {
+      expect effect_of(address_of(name), report_with(action, status)) == "bounced"
+      expect mo.get("/deliveries/{i + 1}").text_at("last_answer") == "5.1.1"
+    }
+
+    expect standings(mo) == "active 1, active 1, active 1"
+  })
+}
+
+test "what a comment says costs nobody a point" {
+  with_server(() => {
+    mo = log_in()
+    dee = subscribe(mo, "dee")
+    send_posts(mo, 1)
+    expect effect_of(address_of("dee"), report_with("(failed)", "5.1.1")) == "unread"
+    expect effect_of(address_of("dee"), report_with("delayed (not failed)", "4.4.1")) == "none"
+    expect effect_of(address_of("dee"), report_with("failed", "5.7.1 (5.1.1)")) == "returned"
+    expect standing_of(mo, dee) == "active 0"
   })
 }
 
