@@ -29,6 +29,54 @@ test "only the action failed is a failure" {
   expect read_fields("Action: {action}\nStatus: 5.1.1\n")?.has_failed == false
 }
 
+// What a comment can hold.
+type Remark =
+  | failed
+  | code
+  | blank
+  | new_line
+  | escaped_open
+  | escaped_close
+  | quote
+  | nested(Comment)
+
+data Comment { remarks: List<Remark> }
+
+fn Comment.written(self) -> Text {
+  inside = @remarks.map(remark => match remark {
+    :failed => Text("failed")
+    :code => "5.2.2"
+    :blank => " "
+    :new_line => "\n\t"
+    :escaped_open => `\(`
+    :escaped_close => `\\\)`
+    :quote => `"`
+    :nested(inner) => inner.written()
+  })
+
+  "({inside.join("")})"
+}
+
+data Comments { before: List<Comment>, after: List<Comment>, unclosed: Comment?, has_spaces: Bool }
+
+fn Comments.around(self, value: Str) -> Text {
+  var words = @before.map(comment => comment.written()) + [Text(value)]
+  words += @after.map(comment => comment.written())
+  if @unclosed is some(comment) { words.push("({comment.written()} {value}") }
+  words.join(if @has_spaces { " " } else { "" })
+}
+
+test "comments never change what a report says" (in_action: Comments, in_status: Comments) {
+  diagnostic = "Diagnostic-Code: smtp; 550 5.1.1 (no such user)\n"
+  for action in ["failed", "delayed", ""] {
+    for status in ["5.1.1", "5.7.1", "5.0.0", ""] {
+      commented = "Action: {in_action.around(action)}\nStatus: {in_status.around(status)}\n"
+      expect read_fields("{commented}{diagnostic}")
+        == read_fields("Action: {action}\nStatus: {status}\n{diagnostic}")
+    }
+  }
+}
+
 test "the first recipient decides, however the groups are laid out" {
   next = "\nFinal-Recipient: rfc822; bob@example.com\nAction: failed\nStatus: 5.7.1\n"
   start = each(
@@ -128,6 +176,8 @@ test "a summary has the status and any Diagnostic-Code" {
   expect read_fields(failed)?.summary() == "5.1.1"
   expect read_fields("{failed}Diagnostic-Code: smtp; 550 User\n unknown\n")?.summary()
     == "5.1.1 smtp; 550 User unknown"
+  expect read_fields("{failed}Diagnostic-Code: smtp; 550 (no such user)\n")?.summary()
+    == "5.1.1 smtp; 550 (no such user)"
 }
 
 test "any summary can be saved and listed" (bytes: List<u8>) {
