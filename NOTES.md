@@ -18,6 +18,7 @@ None.
 12. Resends of a post and reviews that come at the same time never queue one failed attempt twice.
 13. A moderator is shown all of a new post's text parts, and folding changes none of their characters.
 14. A disabled admin can do nothing more, and the newest admin can't be disabled.
+15. A comment in a report's Action or Status never changes its effect.
 
 ## Other rules
 - A post goes to those who are active when it's approved, and still are when their turn comes. Someone who joins or is reinstated later isn't sent what they missed.
@@ -42,7 +43,8 @@ None.
 - The mail library drops empty lines at the start of a reply. So `550-` followed by `550 5.7.1 Blocked` is read by its second line, and isn't scored, while `554-` followed by `554 5.1.1 Unknown` is.
 - A copy that was sent before there were tags has no return address, so a report on it is `unmatched`, or is held as a post if it's handed to `/inbound`. A build from before tags still sends without them, and can't show a returned delivery, so stop any that's running when you upgrade.
 - A returned mail that's been kept gets 200 when it's handed in again, even while its delivery is `sending`. All addresses that have no tag count as one for that, and an empty `to` gets 400.
-- A report's first recipient is its second group of fields, or its first if that names a recipient. An empty Action or Status is a missing one.
+- A report's first recipient is its second group of fields, or its first if that names a recipient. An Action or Status that's empty, or only has comments, is a missing one.
+- A comment in one of those may nest, and runs to the field's end if it's never closed. A bracket in it that follows a backslash doesn't count. A Diagnostic-Code keeps its comments.
 - After a report, `last_answer` shows the first 1,000 bytes of its status and Diagnostic-Code, with control characters as spaces.
 - A report that comes while a moderator's resend is waiting has no effect, so the resend goes ahead.
 - Deliveries, scores and suspensions from before the status `refused` stay as they were saved, whatever the relay had said. A build from before it still scores every permanent refusal, and can't show a refused delivery, so stop any that's running when you upgrade.

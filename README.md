@@ -79,7 +79,7 @@ Most relays accept every copy, and mail a report later if it fails. So each copy
 
 Both statuses are final, and the delivery's `last_answer` then gives the report's status and any Diagnostic-Code. While a delivery is `sending`, mail for it gets 409 and isn't kept. The same bytes to the same tag again get 200 with the first answer.
 
-**Only standard reports count.** That's a `multipart/report` with a `message/delivery-status` part directly inside, whose first recipient has an `Action` and a `Status`. If the Status is 5.0.0, the status code of a reply in an `smtp` Diagnostic-Code replaces it. A bounce in plain words is `unread`, whatever it says, so look through `GET /returns?effect=unread` now and then.
+**Only standard reports count.** That's a `multipart/report` with a `message/delivery-status` part directly inside, whose first recipient has an `Action` and a `Status`. A comment in round brackets isn't part of either, so `5.1.1(bad mailbox)` is 5.1.1. If the Status is 5.0.0, the status code of a reply in an `smtp` Diagnostic-Code replaces it. A bounce in plain words is `unread`, whatever it says, so look through `GET /returns?effect=unread` now and then.
 
 ## Running it
 

@@ -16,8 +16,8 @@ pub fn read(incoming: [u8]) -> Report? {
   part =
     try mail.parts.first_where(part => part.headers.content_type() == "message/delivery-status")
   recipient = try first_recipient(part.decoded_body_lossy())
-  action = try field(recipient, "action")
-  status = copy try (try field(recipient, "status")).words().first()
+  action = try without_comments(try field(recipient, "action"))
+  status = copy try (try without_comments(try field(recipient, "status"))).words().first()
   diagnostic = field(recipient, "diagnostic-code")
 
   Report {
@@ -51,6 +51,23 @@ fn first_group(lines: [u8]) -> (mime.Headers, [u8]?) {
 fn field(group: mime.Headers, name: Str) -> Text? {
   value = try group.get(name)
   if value.is_empty() { none } else { value.utf8_lossy() }
+}
+
+// Returns none if nothing else is left. Comments nest, and one that's never closed runs to the end.
+// Inside one, a backslash makes the next character an ordinary one (RFC 5322).
+fn without_comments(value: Str) -> Text? {
+  var kept = "", depth = 0, is_escaped = false
+  for char in value.chars {
+    match char {
+      _ if is_escaped => is_escaped = false
+      '(' => depth += 1
+      _ if depth == 0 => kept.push_char(char)
+      ')' => depth -= 1
+      else => is_escaped = char == '\\'
+    }
+  }
+
+  if kept.is_blank() { none } else { copy kept.trim() }
 }
 
 // Returns the status code of the reply in a Diagnostic-Code, as in "smtp; 550 5.1.1 User unknown".
