@@ -44,9 +44,10 @@ pub fn names_two(headers: mime.Headers) -> Bool {
   preferred = name_in(headers)
   var sections = Map<u64, [u8]>()
   for param in split_params(content_type) {
+    if not param.contains("charset") { continue }
     if section_number(param) is some(number) {
       if sections.get_or_insert(number, param) != param { return true }
-    } else if param.contains("charset") and names_another(param, preferred) {
+    } else if names_another(param, preferred) {
       return true
     }
   }

@@ -45,7 +45,9 @@ fn has_long_line(lines: [u8]) -> Bool { lines.split('\n').any(line => line.size 
 // A break can also split a parameter, or leave the start of its line looking like a boundary.
 fn survives(before: mime.Part, after: mime.Part) -> Bool {
   if before.parts.size != after.parts.size { return false }
-  if not can_fold_header(before.headers) { return false }
+
+  family = charsets.family_of(before.headers)
+  if not can_fold_header(before.headers, family) { return false }
   if has_long_line(before.headers.raw) and not are_read_alike(before.headers, after.headers) {
     return false
   }
@@ -55,7 +57,7 @@ fn survives(before: mime.Part, after: mime.Part) -> Bool {
   }
 
   not before.parts.is_empty()
-    or (can_fold_body(before) and count_printed(before.body) == count_printed(after.body))
+    or (can_fold_body(before, family) and count_printed(before.body) == count_printed(after.body))
 }
 
 fn count_printed(bytes: [u8]) -> Int { bytes.count(byte => not byte.is_space()) }
@@ -69,20 +71,22 @@ fn are_read_alike(before: mime.Headers, after: mime.Headers) -> Bool {
 }
 
 // A header that isn't UTF-8 is read in its part's charset.
-fn can_fold_header(headers: mime.Headers) -> Bool {
-  family = if charsets.family_of(headers) is :single_byte { Family.single_byte } else { :utf8 }
+fn can_fold_header(headers: mime.Headers, of_part: Family) -> Bool {
+  family = if of_part is :single_byte { Family.single_byte } else { :utf8 }
   headers.fields().all(field => can_fold(field.raw, family) and not may_split_encoded_word(field))
 }
 
 fn may_split_encoded_word(field: mime.Field) -> Bool {
   field.raw.contains("=?")
-    and field.raw.split_where(byte => byte is ' ' | '\t' | '\n').any(word => word.size >= max_line_bytes)
+    and field.raw
+      .split_where(byte => byte is ' ' | '\t' | '\n')
+      .any(word => word.size >= max_line_bytes)
 }
 
-fn can_fold_body(part: mime.Part) -> Bool {
+fn can_fold_body(part: mime.Part, family: Family) -> Bool {
   match part.headers.transfer_encoding() {
     :base64 => true  // Decoding skips the break and the space.
-    :identity => can_fold(part.body, charsets.family_of(part.headers))
+    :identity => can_fold(part.body, family)
     :quoted_printable | :uuencode | :unknown => not has_long_line(part.body)
   }
 }
@@ -102,6 +106,7 @@ fn can_fold(lines: [u8], family: Family) -> Bool {
         :multibyte => not is_shifted and not line.has(escape) and line.is_ascii()
         :other => false
       }
+
       if not is_sure { return false }
     }
 

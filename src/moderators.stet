@@ -10,9 +10,9 @@ import server/verbs { Verbs }
 
 pub const accounts: members_sql.Accounts = members_sql.Accounts {}
 
-// Everyone who has an account is a moderator. An admin also manages the others' accounts, and those of
-// earlier admins. `admin_role` is the first admin's, and the migration `rank_admins` gives each later
-// one a higher role as they're added.
+// Everyone who has an account is a moderator. An admin also manages the others' accounts, and those
+// of earlier admins. `admin_role` is the first admin's, and the migration `rank_admins` gives each
+// later one a higher role as they're added.
 pub type Moderator = SignedIn<Text>
 pub const admin_role = 1
 

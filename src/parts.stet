@@ -7,8 +7,8 @@ pub const limits: mime.Limits = mime.Limits {}
 // leaves room for four, one inside another.
 const levels_of_encoded_mail = 20
 
-// Visits a part and all that's inside it, including the parts of a forwarded mail. Returns the first
-// problem with one that's encoded, since `mime.parse` doesn't open those.
+// Visits a part and all that's inside it, including the parts of a forwarded mail. Returns the
+// first problem with one that's encoded, since `mime.parse` doesn't open those.
 pub fn visit_all<E>(
   part: mime.Part,
   levels_left: Int = limits.max_depth,
@@ -16,6 +16,7 @@ pub fn visit_all<E>(
 ) -> mime.RecoverableError? {
   visit(part)
   if is_forwarded(part.headers) and part.parts.is_empty() {
+    // allow(may-not-terminate): this uses up levels, and the other steps go down a parsed tree.
     return visit_encoded(part, levels_left - levels_of_encoded_mail, visit)
   }
 

@@ -159,6 +159,25 @@ def test_largest_posts(token):
     assert len(json.dumps(call("GET", "/posts", token=token))) < 10_000
 
 
+def test_costliest_posts(token):
+    """These are the slowest to check. Each is held and can be opened, or else gets 422."""
+    forwarded = b"Content-Type: message/rfc822\nContent-Transfer-Encoding: quoted-printable\n\n"
+    part = b"--b\nContent-Type: text/plain" + b"; charset=a" * 80_000 + b"\n\nx\n"
+    for begin, filler, status in [
+        (forwarded * 4 + b"\n", b"\n", 201),
+        (forwarded * 100 + b"\n", b"\n", 422),
+        (b"Content-Type: multipart/mixed; boundary=b\n\n" + part * 11 + b"--b--\n", b"x", 201),
+        (b"Content-Transfer-Encoding: base64\n\n", b"eHh4", 201),
+        (b"Content-Type: text/plain; charset=gb2312\n\n", b"\xbd\xf1", 422),
+        (b"Subject: " + b"\x80" * 1_000_000 + b"\n\n", b"x", 422),
+        (b"Content-Transfer-Encoding: x-uuencode\n\nbegin 644 a\n", b"M\n", 422),
+    ]:
+        mail = (b"From: zoe@example.org\n" + begin + filler * (MAX_POST // len(filler)))[:MAX_POST]
+        reply = call("POST", "/inbound", mail, INBOUND_TOKEN, status)
+        if status == 201:
+            assert call("GET", f"/posts/{reply['id']}", token=token)["content"]["text"]
+
+
 def test_largest_returns(token):
     """Each of the largest posts comes back."""
     report = report_of(b"5.7.1")
@@ -180,6 +199,8 @@ def test_largest_returns(token):
 
     for filler in [b"\n", b"\xff", b"a:\n"]:
         assert hand_back(to, filler * (MAX_RETURN // len(filler)))["effect"] == "unread"
+    comments = report_of(b"(" * MAX_RETURN)[:MAX_RETURN]
+    assert hand_back(to, comments)["effect"] == "unread"
     hand_back(to, b"x" * (MAX_RETURN + 1), 413)
 
     # A subscriber's huge reports mustn't swamp the moderators' list.
@@ -266,6 +287,7 @@ try:
     wait_until(lambda: is_listening(PORT) and is_listening(PORT + 1))
     session = call("POST", "/login", {"name": "admin", "password": PASSWORD})["token"]
     test_largest_posts(session)
+    test_costliest_posts(session)
     test_largest_returns(session)
     test_hundreds_of_subscribers(session)
     test_posts_that_are_refused(session)
