@@ -153,7 +153,7 @@ An admin gets 403 for disabling themselves or a later admin, so the newest can't
 
 | Route | |
 |-|-|
-| `POST /inbound` | Holds the raw mail in the body, of up to 10 MiB |
+| `POST /inbound` | Holds the raw mail in the body, of up to 10 MiB, unless it gets 422 |
 | `GET /posts?status=` | The posts: `held`, `approved` or `rejected` |
 | `GET /posts/:id`, `GET /posts/:id/message` | A post's text, HTML and attachments, or the whole message |
 | `POST /posts/:id/approve`, `POST /posts/:id/reject` | Decides on a held post |
@@ -208,12 +208,15 @@ An admin gets 403 for disabling themselves or a later admin, so the newest can't
 - A delivery only goes from `accepted`, `in_review`, `confirmed` or `dropped` to `bounced` or `returned` in the transaction that keeps a mail for it with that effect. That mail can't be changed or deleted.
 - Otherwise a delivery only leaves `in_review`, `refused` or `given_up` by a write that names a moderator and its latest attempt.
 - A tag belongs to one delivery, and never changes.
+- A new admin is given a higher role than any before them.
 - A score is the number of that subscriber's bounced deliveries, less those that were forgiven. Only a reinstatement forgives them or makes someone active again, and it has to name a moderator. A bounce by a report is forgiven at once exactly when there's been a reinstatement since its last attempt began.
 
 The database doesn't know the threshold or what the relay or a report said, and can't tell whether the moderator who is named really asked.
 
-**Only tested:** parsing mail and reports, what a moderator is shown of it, reading the settings, who may call each route, and that the rules hold through races, crashes and outages.
+**Only tested:** parsing mail and reports, what a moderator is shown of it, which posts get 422, that folding keeps every character, reading the settings, who may call each route or disable an account, and that the rules hold through races, crashes and outages.
 - Five simulations try each of their single faults: a post that's accepted for one subscriber and bounces for another, a moderator's resend that's deferred and then retried, a refused copy that's resent and refused again, a post that's resent to two subscribers, and a report that's handed in twice. Faults in combination, and orders of tasks, are only sampled. The "Partly tested" rows of `stet test --thorough` are those samples.
 - Generated histories of posts, retries, refusals, reviews, reports and reinstatements are compared with a plain model.
-- Generated mails check that a moderator is shown each part, and that the relay gets the bytes that were held.
+- Generated histories of admins who are added and disabled are compared with another, starting from an older build's accounts.
+- Generated mails check that a moderator is shown each part, and that the relay gets the bytes that were held. They try each reason for a 422 in the table above inside parts and forwarded mails, and long lines in eleven charsets. They're read by the mail library, and not by real mail programs.
+- Generated comments are put around a report's Action and Status.
 - test/run.py runs two built servers with 500 subscribers, with posts that the relay refuses for all of them and two moderators then resend at once, with reports for nearly all of them, and with the largest posts and returned mails.
