@@ -69,12 +69,16 @@ class RelayServer(socketserver.ThreadingTCPServer):
     request_queue_size = 64
 
 
-def start(port):
-    return subprocess.Popen([os.environ["PROGRAM"]], env={
+def settings_for(port):
+    return {
         **os.environ, "PORT": str(port), "SMTP": f"127.0.0.1:{RELAY_PORT}", "INBOUND_TOKEN": INBOUND_TOKEN,
         "LIST_ADDRESS": "talk@lists.example", "BOUNCE_THRESHOLD": "1",
         "ADMIN_NAME": "admin", "ADMIN_PASSWORD": PASSWORD,
-    })
+    }
+
+
+def start(port):
+    return subprocess.Popen([os.environ["PROGRAM"]], env=settings_for(port))
 
 
 def wait_until(condition):
@@ -134,6 +138,23 @@ def deliver(post, token):
     call("POST", f"/posts/{post}/approve", token=token)
     wait_until(lambda: all(each.get("last_answer") for each in list_all(path, token)))
     return collections.Counter(each["status"] for each in list_all(path, token))
+
+
+def test_bad_settings():
+    """Each stops the server, which names it. None means that it isn't set."""
+    for name, value in [
+        ("INBOUND_TOKEN", "x" * 15), ("INBOUND_TOKEN", None), ("LIST_ADDRESS", None), ("BOUNCE_THRESHOLD", "0"),
+    ]:
+        settings = {**settings_for(PORT), name: value}
+        if value is None:
+            del settings[name]
+        stopped = subprocess.run([os.environ["PROGRAM"]], env=settings, capture_output=True, text=True, timeout=60)
+        assert stopped.returncode == 2 and name in stopped.stderr, (name, stopped)
+
+
+def test_post_that_is_too_large(token):
+    call("POST", "/inbound", b"From: zoe@example.org\n\n".ljust(MAX_POST + 1, b"x"), INBOUND_TOKEN, 413)
+    assert call("GET", "/posts", token=token)["items"] == []
 
 
 def test_largest_posts(token):
@@ -281,11 +302,13 @@ def test_hundreds_of_reports(token):
     assert [each["bounce_score"] for each in list_all("/subscribers?status=suspended", token)] == [1] * 479
 
 
+test_bad_settings()
 threading.Thread(target=RelayServer(("127.0.0.1", RELAY_PORT), Relay).serve_forever, daemon=True).start()
 servers = [start(PORT), start(PORT + 1)]
 try:
     wait_until(lambda: is_listening(PORT) and is_listening(PORT + 1))
     session = call("POST", "/login", {"name": "admin", "password": PASSWORD})["token"]
+    test_post_that_is_too_large(session)
     test_largest_posts(session)
     test_costliest_posts(session)
     test_largest_returns(session)

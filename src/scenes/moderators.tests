@@ -57,6 +57,27 @@ fn id_of(name: Str) -> Text {
 
 fn disable(by: TestClient, name: Str) -> Int { by.delete("/moderators/{id_of(name)}").status() }
 
+test "each admin has a higher role than the last, and a disabled moderator's name stays taken" {
+  with_server(() => {
+    expect log_in().post("/moderators", credentials("mo")).status() == 201
+    start(["ADMIN_NAME=second"])
+    second = log_in("second")
+
+    listed = second.get("/moderators")
+    is_admin = Map.of([0, 1, 2], at => {
+      (listed.text_at("items.{at}.name"), listed.json_at("items.{at}.is_admin"))
+    })
+
+    for (name, role) in [("admin", 1), ("second", 2), ("mo", 0)] {
+      expect anonymous().post("/login", credentials(name)).int_at("role") == role
+      expect is_admin[name] == "{name != "mo"}"
+    }
+
+    expect disable(second, "mo") == 204
+    expect second.post("/moderators", credentials("mo")).status() == 409
+  })
+}
+
 test "a new admin locks out an earlier one, whose decisions still name them" {
   with_server(() => {
     (admin, post) = (log_in(), new_post("Lunch"))

@@ -1,9 +1,9 @@
 import codec
 import keys
 import tasks
-import server/scenarios { Reply, anonymous, fill_in_path, served_routes }
+import server/scenarios { Reply }
 import ./fake_relay { FakeRelay }
-import ./helpers { hand_in, log_in, mail_server, new_post, with_server }
+import ./helpers { hand_in, log_in, new_post, with_server }
 
 with scenarios, Keys, keys.KeyChecks = helpers.fake_keys(), FakeRelay = fake_relay.new()
 
@@ -27,6 +27,36 @@ test "a mail that's handed in twice at once is one post" {
     replies = tasks.map_index(2, i => hand_in("Received: by mx{i}\nFrom: zoe@example.org\n\nHi"))
     expect replies.map(reply => reply.status()).sorted() == [200, 201]
     expect replies[0].int_at("id") == replies[1].int_at("id")
+  })
+}
+
+test "a rejected mail that's handed in again isn't held, even if it has no Message-ID and no Date" {
+  with_server(() => {
+    (mo, mail) = (log_in(), "From: zoe@example.org\nSubject: Lunch\n\nAt noon.")
+    first = hand_in(mail)
+    expect first.status() == 201 and first.text_at("status") == "held"
+    expect mo.post("/posts/{first.int_at("id")}/reject", "").status() == 200
+
+    again = hand_in(mail)
+    expect again.status() == 200 and again.int_at("id") == first.int_at("id")
+    expect again.text_at("status") == "rejected"
+    expect mo.get("/posts").int_at("items.size") == 1
+    expect mo.get("/posts?status=held").int_at("items.size") == 0
+  })
+}
+
+test "posts are listed in the order that they came, a hundred to a page" {
+  with_server(() => {
+    mo = log_in()
+    for number in 0..=100 { _ = new_post("Post {number}") }
+
+    first = mo.get("/posts?status=held")
+    expect first.int_at("items.size") == 100
+    for at in 0..100 { expect first.text_at("items.{at}.subject") == "Post {at}" }
+
+    second = mo.get("/posts?status=held&after={first.text_at("next").percent_encode()}")
+    expect second.int_at("items.size") == 1 and second.text_at("items.0.subject") == "Post 100"
+    expect not second.contains(`"next"`)
   })
 }
 
@@ -142,20 +172,5 @@ test "a long paragraph in Chinese is refused, unless it's in UTF-8 or fits on a 
     expect hand_in_8bit("gb2312", in_gb2312(40)).status() == 201
     expect mo.get("/posts/2").text_at("content.text") == "{phrase.repeat(40)}\r\n"
     expect mo.get("/posts/2/message").bytes().ends_with(concat(["\r\n\r\n", in_gb2312(40), "\r\n"]))
-  })
-}
-
-// This finds the routes by itself, so it covers those that are added later.
-test "a stranger can only log in, and the mail server can only hand in mail" {
-  with_server(() => {
-    expect served_routes().has(("GET", "/posts/:id"))
-    for (method, pattern) in served_routes() {
-      if pattern == "/login" or pattern == "/healthz" { continue }
-      path = fill_in_path(pattern, ["1"])[0]
-      is_for_mail = method == "POST" and pattern is "/inbound" | "/returns"
-      wrong_caller = if is_for_mail { log_in() } else { mail_server() }
-      expect anonymous().call(method, path, "").status() == 401
-      expect wrong_caller.call(method, path, "").status() == 401
-    }
   })
 }

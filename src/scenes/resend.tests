@@ -10,7 +10,7 @@ import server/test_db
 import ./fake_relay { Behavior, FakeRelay, attempts_for }
 import ./helpers {
   credentials, deliveries_become, delivery_statuses, hand_back, log_in, mail_server, new_post,
-  publish, report_of, review, standings, start_list, subscribe, with_server,
+  publish, report_of, review, standing_of, standings, start_list, subscribe, with_server,
 }
 
 with scenarios, Keys, keys.KeyChecks = helpers.fake_keys(), FakeRelay = fake_relay.new()
@@ -230,6 +230,31 @@ test "someone with a point is resent their copy, unless the threshold has been l
     start(["BOUNCE_THRESHOLD=2"])
     expect resend(mo) == 1
     expect deliveries_become("accepted accepted accepted accepted bounced accepted")
+  })
+}
+
+test "someone at a lowered threshold is resent their copy once they've left and been reinstated" {
+  with_server(() => {
+    mo = log_in()
+    ann = subscribe(mo, "ann")
+    FakeRelay.treat("ann", refusal)
+    publish(mo, "Lunch")
+    expect deliveries_become("refused")
+    FakeRelay.treat("ann", :refuse_recipient("550 5.1.1 User unknown"))
+    for subject in ["Dinner", "Supper"] { publish(mo, subject) }
+    expect deliveries_become("refused bounced bounced") and standing_of(mo, ann) == "active 2"
+
+    start(["BOUNCE_THRESHOLD=2"])
+    FakeRelay.treat("ann", :accept)
+    expect resend(mo) == 0
+    too_soon = mo.post("{ann}/reinstate", "")
+    expect too_soon.status() == 409 and too_soon.text_at("code") == "already_active"
+
+    expect mo.delete(ann).status() == 204
+    expect mo.post("{ann}/reinstate", "").status() == 200
+    expect resend(mo) == 1
+    expect deliveries_become("accepted bounced bounced") and attempt_counts(mo) == [2, 1, 1]
+    expect standing_of(mo, ann) == "active 0"
   })
 }
 

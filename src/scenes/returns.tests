@@ -174,6 +174,20 @@ test "a delay or a mail that isn't a report changes nothing, but a report that's
   })
 }
 
+test "a report whose status part is a message/global-delivery-status isn't read" {
+  with_server(() => {
+    mo = log_in()
+    ann = subscribe(mo, "ann")
+    send_posts(mo, 1)
+    global = report_of("5.1.1").replace("message/delivery-status", "message/global-delivery-status")
+    expect effect_of(address_of("ann"), global) == "unread"
+    expect delivery_statuses() == "accepted" and standing_of(mo, ann) == "active 0"
+
+    expect effect_of(address_of("ann"), report_of("5.1.1")) == "bounced"
+    expect delivery_statuses() == "bounced" and standing_of(mo, ann) == "active 1"
+  })
+}
+
 test "only the tag picks the delivery" {
   with_server(() => {
     mo = start_list()
