@@ -1,5 +1,5 @@
 import codec
-import ./message { content_of }
+import ./post_content { content_of }
 import ./sample_mail { Fate, Place, attached, fate_of, mail_with, read_text }
 
 type WordSize = Int where 1 <= it <= 490

@@ -1,12 +1,12 @@
 // Reads an incoming mail, and turns it into the message that the list would send.
 import codec
-import json { Json }
 import sha256
 import smtp
 import zone
 import extra/mime
 import ./charsets
 import ./folding
+import ./listing
 import ./parts
 
 // `bytes` is both what a moderator reviews and what each subscriber is sent. A mail that's handed
@@ -50,9 +50,6 @@ const dropped_headers: [Str] = [
 // Other headers are left out of the fingerprint, since each server on the way adds its own.
 const identifying_headers: [Str] = ["message-id", "from", "date", "subject", "content-type"]
 
-// How much of a subject or a name is shown in a list of posts. The message keeps all of it.
-const max_listed_bytes = 1000
-
 pub fn read(incoming: [u8], list: smtp.Address, now: Moment) -> Message {
   normalized = folding.as_smtp_lines(incoming)
   (mail, problems) = mime.parse(normalized, parts.limits)
@@ -67,9 +64,9 @@ pub fn read(incoming: [u8], list: smtp.Address, now: Moment) -> Message {
   sender = sender_of(mail.headers) else fail Unreadable.no_single_sender
   fingerprint = fingerprint_of(mail)
   Message {
-    sender_name: for_listing(sender.name),
+    sender_name: listing.excerpt(sender.name),
     sender_address: sender.address,
-    subject: for_listing(mail.headers.get_text("subject") else ""),
+    subject: listing.excerpt(mail.headers.get_text("subject") else ""),
     bytes: concat([header_for_list(mail.headers, list, fingerprint, now), "\r\n", mail.body]),
     fingerprint,
   }
@@ -184,45 +181,4 @@ fn header_for_list(
   }
 
   out
-}
-
-// Anyone can post, so a header may be huge. An encoded word can also hold any character, including
-// a NUL, which Postgres can't store.
-pub fn for_listing(text: Str) -> Text {
-  var shown = ""
-  for char in text.first_bytes(max_listed_bytes).chars {
-    shown.push_char(if char.is_unsafe_to_print() { ' ' } else { char })
-  }
-
-  shown
-}
-
-// What a message says. It has every version of the text, since they needn't agree, and mail
-// programs differ in which they show.
-pub data Content { text: Text, html: Text, attachments: List<Attachment> }
-pub Content is Json
-pub data Attachment { name: Text?, content_type: Text, size: Int }
-
-// Takes a Message's bytes, whose structure `read` has checked. Each part is shown as text, or
-// listed as an attachment, or both. The library's `body_parts` won't do, since it picks one
-// version.
-pub fn content_of(bytes: [u8]) -> Content {
-  (mail, _) = mime.parse(bytes, parts.limits)
-  var text = List<Text>(), html = List<Text>(), attachments = List<Attachment>()
-  _ = parts.visit_all(mail, part => {
-    if part.is_multipart and not part.parts.is_empty() { return }
-
-    (name, content_type) = (part.headers.file_name(), part.headers.content_type())
-    is_shown = parts.is_shown(part.headers)
-    if is_shown {
-      edit shown = if content_type == "text/html" { html } else { text }
-      shown.push(part.text_lossy())
-    }
-
-    if not is_shown or name is not none {
-      attachments.push(Attachment { name, content_type, size: part.decoded_body_lossy().size })
-    }
-  })
-
-  Content { text: text.join("\n"), html: html.join("\n"), attachments }
 }

@@ -1,37 +1,6 @@
+import ./post_content { content_of }
 import ./sample_mail {
   Fate, Layout, Place, Spelling, Written, attached, fate_of, multipart, parameter, read_text,
-}
-
-test "a moderator sees the sender, both versions of the text, and each attachment" {
-  message = read_text(multipart)
-  expect (message.sender_name, message.sender_address) == ("Zoë", "zoe@example.org")
-  expect message.subject == "Café"
-  expect content_of(message.bytes) == Content {
-    text: "Café at ten",
-    html: "<p>Buy pills</p>",
-    attachments: [Attachment { name: "menu.pdf", content_type: "application/pdf", size: 4 }],
-  }
-}
-
-test "a moderator sees every version of the text, and not just the last" {
-  message = read_text("""
-    From: zoe@example.org
-    Content-Type: multipart/alternative; boundary=b
-
-    --b
-
-    Lunch at noon
-    --b
-    Content-Type: text/html
-
-    <p>Buy pills</p>
-    --b
-    Content-Type: text/html
-
-    <p>Lunch at noon</p>
-    --b--
-    """)
-  expect content_of(message.bytes).html == "<p>Buy pills</p>\n<p>Lunch at noon</p>"
 }
 
 test "the list swaps its own headers for those of the journey, and leaves the rest" {
@@ -125,14 +94,6 @@ expect read_text(
 ) fails :repeated_header
 
 expect read_text(multipart.trim_suffix("--outer--")) fails :malformed(:missing_final_boundary)
-expect read_text("From: a@b.example\nSubject: =?utf-8?Q?a=00b=0Ac?=\n\n").subject == "a b c"
-
-test "a huge subject is only shortened for the list of posts" {
-  subject = "é".repeat(5000)
-  message = read_text("From: a@b.example\nSubject: {subject}\n\n")
-  expect message.subject == "{"é".repeat(498)} é"  // The space is where it was folded.
-  expect message.bytes.replace("\r\n ", "").contains(subject)
-}
 
 test "a damaged mail is refused, or else goes out well formed" (at: u16, junk: List<u8>) {
   cut = Int(at) % multipart.size
@@ -145,16 +106,6 @@ test "a damaged mail is refused, or else goes out well formed" (at: u16, junk: L
   expect mail.headers.get_text("list-id") == "<talk.lists.example>"
   expect not "{message.subject}{message.sender_name}{message.sender_address}".has(0)
   _ = content_of(message.bytes)
-}
-
-test "a moderator sees all of a mail's words and files, however it's laid out" (layout: Layout) {
-  var written = Written {}
-  shown = content_of(read_text("From: a@b.example\n{written.part(layout, "")}").bytes)
-  for label in written.text { expect shown.text.contains(label) }
-  for label in written.html { expect shown.html.contains(label) }
-  for label in written.files {
-    expect shown.attachments.any(file => file.name == some(label))
-  }
 }
 
 // Each of these says twice how to read a part.

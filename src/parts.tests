@@ -1,4 +1,4 @@
-import ./message { Attachment, Content, content_of }
+import ./post_content { Attachment, Content, content_of }
 import ./sample_mail { Wrapper, fate_of, in_base64, mail_with, read_text }
 
 test "an encoded mail that's forwarded is shown, and listed as well" {

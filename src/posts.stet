@@ -11,8 +11,9 @@ import server/tables
 import server/verbs { Verbs }
 import ./callers
 import ./list_settings
-import ./message { Content, Message, Unreadable }
+import ./message { Message, Unreadable }
 import ./moderators { Moderator }
+import ./post_content { Content, content_of }
 
 const max_post_bytes = 10 << 20
 
@@ -107,7 +108,7 @@ data Details is Json { post: format.Flat<Post>, content: Content }
 
 fn show_post(_: Moderator, edit tx: Tx, id: Int) -> Details {
   post = error.found(tx.find<Post>(Post.rows(), id))
-  Details { post: format.Flat(post), content: message.content_of(message_of(edit tx, id)) }
+  Details { post: format.Flat(post), content: content_of(message_of(edit tx, id)) }
 }
 
 fn download_message(_: Moderator, edit tx: Tx, id: Int) -> http.Response {

@@ -1,7 +1,7 @@
 // Reads a returned mail as a delivery status report (RFC 3464). Only its fields count, and never
 // its words or its addresses.
 import extra/mime
-import ./message
+import ./listing
 import ./refusal
 
 // What a report says of its first recipient. `status` is a word such as "5.1.1".
@@ -82,5 +82,5 @@ fn code_in(diagnostic: Str) -> Str? {
 
 // The text for a delivery's `last_answer`. Anyone who was sent a copy can write a report on it.
 pub fn Report.summary(self) -> Text {
-  message.for_listing(if @diagnostic is some(text) { "{@status} {text}" } else { @status })
+  listing.excerpt(if @diagnostic is some(text) { "{@status} {text}" } else { @status })
 }

@@ -1,7 +1,8 @@
 // Builds the mails that the tests of reading mail share, and hands them to `message.read`.
 import codec
 import smtp
-import ./message { Message, content_of }
+import ./message { Message }
+import ./post_content { content_of }
 
 pub fn read_text(mail: [u8]) -> Message {
   list = smtp.Address.parse("talk@lists.example") else panic("it's valid")

@@ -1,6 +1,6 @@
 import keys
 import server/scenarios { consistently, kill, move_clock, run_command, start, wait }
-import ../message
+import ../post_content { content_of }
 import ./fake_relay { FakeRelay, attempts_for }
 import ./helpers {
   deliveries_become, hand_in, log_in, new_post, publish, standing_of, subscribe, tag_of,
@@ -138,6 +138,6 @@ test "a long line doesn't change a post once the moderator has read it" {
     expect deliveries_become("accepted")
 
     sent = attempts_for("ann")[0].message else panic("it was accepted")
-    expect message.content_of(sent).text == read_by_moderator and sent.contains(link)
+    expect content_of(sent).text == read_by_moderator and sent.contains(link)
   })
 }
