@@ -13,4 +13,4 @@ limits src/main.stet
   nobody may use mail.try_send, mail.try_send_smtp, mail.try_send_smtp_if
 
   // A sender's address may be one that isn't safe to send to.
-  only src/message may use smtp.Address.any_local_part
+  only src/screening may use smtp.Address.any_local_part

@@ -11,9 +11,10 @@ import server/tables
 import server/verbs { Verbs }
 import ./callers
 import ./list_settings
-import ./message { Message, Unreadable }
+import ./message { Message }
 import ./moderators { Moderator }
 import ./post_content { Content, content_of }
+import ./screening { Unreadable }
 
 const max_post_bytes = 10 << 20
 
