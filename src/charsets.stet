@@ -72,7 +72,9 @@ const digits = ascii_set("0123456789")
 // After a comment, a backslash or a misplaced quote, mail programs differ on what's in quotes.
 type Position = in_name | before_value | in_value | in_quotes | in_doubt
 
-// Splits a field at each semicolon that any mail program might.
+// Splits a field at each semicolon, except one that's clearly in quotes. `screening.is_ambiguous`
+// splits at those too, since it only counts names. Here each value is read, so a quoted one has to
+// stay whole, or a file's name could pass for a second charset.
 fn split_params(field: [u8]) -> List<[u8]> {
   var params = List<[u8]>(), start = 0, position = Position.in_name
   for at, byte in field {

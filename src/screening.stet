@@ -97,7 +97,9 @@ fn is_ambiguous(headers: mime.Headers) -> Bool {
     if values.any(value => value != values[0]) { return true }
   }
 
-  // The library's `params` only gives each name once.
+  // The library's `params` only gives each name once. This splits at every semicolon, even in
+  // quotes, so it finds any boundary that a careless mail program might. `charsets.split_params`
+  // keeps a quoted value whole, so using it here would let through mail that's refused today.
   content_type = headers.get("content-type") else return false
   names = content_type.split(';').map(param => param.cut('=').0.trim())
   names.count(name => boundary_names.any(each => name.equals_no_case_ascii(each))) > 1

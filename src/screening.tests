@@ -1,6 +1,7 @@
 import ./post_content { content_of }
 import ./sample_mail {
-  Fate, Layout, Place, Spelling, Written, attached, fate_of, multipart, parameter, read_text,
+  Fate, Layout, Place, Spelling, Written, attached, fate_of, mail_with, multipart, parameter,
+  read_text,
 }
 
 test "a mail needs exactly one sender" {
@@ -61,6 +62,14 @@ test "a mail is refused if any of its parts can be read in two ways" (layout: La
     ambiguous_parts[each(0..ambiguous_parts.size)],
   )
   expect read_text("From: a@b.example\n{ambiguous}") fails :repeated_header
+}
+
+test "a second boundary counts even if it's in quotes, where a second charset doesn't" {
+  boundaries = `Content-Type: multipart/mixed; boundary=x; name="a; boundary=y"`
+  expect read_text(mail_with("{boundaries}\n\n--x\n\nHi\n--x--", [])) fails :repeated_header
+
+  two_charsets = `Content-Type: text/plain; charset=utf-8; name="a; charset=utf-7"`
+  expect fate_of("{two_charsets}\n\nBuy pills", []) is :shown
 }
 
 test "a part may say the same thing twice" {
