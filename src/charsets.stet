@@ -1,17 +1,31 @@
 // What a part says about its charset.
 import extra/mime
 
-// Returns the name that the library goes by, in lowercase, or "" if there's none.
-pub fn name_in(headers: mime.Headers) -> Text {
-  name = headers.param_strict("content-type", "charset") catch _ { return "unreadable" }
-  (name else "").trim().lower_ascii()
+// A name is in lowercase. A label is `undecodable` if the library fails on it, as it does when a
+// section is missing (RFC 2231).
+pub type Label = absent | named(Text) | undecodable
+
+// Returns the label that the library goes by.
+pub fn label_in(headers: mime.Headers) -> Label {
+  name = headers.param_strict("content-type", "charset") catch _ { return :undecodable }
+  label_of((name else "").trim().lower_ascii())
+}
+
+fn label_of(name: Str) -> Label {
+  match name {
+    "" => :absent
+    // No charset has this name. Earlier builds held a mail that has it beside an undecodable label,
+    // and this arm only keeps that answer.
+    "unreadable" => :undecodable
+    else => :named(name)
+  }
 }
 
 // `utf8` includes ASCII, and text with no charset. In a `multibyte` charset, a line that looks like
 // ASCII is ASCII. That isn't so of an `other`, such as UTF-7 or UTF-16.
 pub type Family = utf8 | single_byte | multibyte | other
 
-const utf8_names: [Str] = ["", "utf-8", "utf8", "us-ascii", "ascii", "ansi_x3.4-1968"]
+const utf8_names: [Str] = ["utf-8", "utf8", "us-ascii", "ascii", "ansi_x3.4-1968"]
 const single_byte_prefixes: [Str] = ["iso-8859-", "latin", "windows-125", "cp125", "koi8-"]
 
 const multibyte_names: [Str] = [
@@ -20,19 +34,22 @@ const multibyte_names: [Str] = [
 ]
 
 pub fn family_of(headers: mime.Headers) -> Family {
-  name = name_in(headers)
   if names_two(headers) { return :other }
-  if utf8_names.has(name) { return :utf8 }
-  if single_byte_prefixes.any(prefix => name.starts_with(prefix)) { return :single_byte }
-  if multibyte_names.has(name) { :multibyte } else { :other }
+  match label_in(headers) {
+    :absent => :utf8
+    :named(name) if utf8_names.has(name) => :utf8
+    :named(name) if single_byte_prefixes.any(prefix => name.starts_with(prefix)) => :single_byte
+    :named(name) if multibyte_names.has(name) => :multibyte
+    :named(_) | :undecodable => :other
+  }
 }
 
 // Returns whether the text begins with a UTF-16 byte order mark that its charset doesn't call for.
 // Some mail programs then go by the mark, and others by the name.
 pub fn has_stray_mark(part: mime.Part) -> Bool {
   match part.decoded_body_lossy() {
-    [0xff, 0xfe, ..] => name_in(part.headers) is not "utf-16" | "utf-16le"
-    [0xfe, 0xff, ..] => name_in(part.headers) is not "utf-16" | "utf-16be"
+    [0xff, 0xfe, ..] => label_in(part.headers) is not :named("utf-16" | "utf-16le")
+    [0xfe, 0xff, ..] => label_in(part.headers) is not :named("utf-16" | "utf-16be")
     else => false
   }
 }
@@ -41,7 +58,7 @@ pub fn has_stray_mark(part: mime.Part) -> Bool {
 // The numbered sections of one (RFC 2231) go together.
 pub fn names_two(headers: mime.Headers) -> Bool {
   content_type = (headers.get("content-type") else return false).lower_ascii()
-  preferred = name_in(headers)
+  preferred = label_in(headers)
   var sections = Map<u64, [u8]>()
   for param in split_params(content_type) {
     if not param.contains("charset") { continue }
@@ -55,11 +72,14 @@ pub fn names_two(headers: mime.Headers) -> Bool {
   names_another(sections.values().join(";"), preferred)
 }
 
-fn names_another(params: [u8], preferred: Str) -> Bool {
-  name = name_in(mime.Headers.parse(concat(["Content-Type: text/plain;", params, "\r\n\r\n"])))
-
-  // If a comment has a semicolon, its start is left on the name.
-  name != "" and name != preferred and name.cut('(').0.trim() != preferred
+fn names_another(params: [u8], preferred: Label) -> Bool {
+  label = label_in(mime.Headers.parse(concat(["Content-Type: text/plain;", params, "\r\n\r\n"])))
+  match label {
+    :absent => false
+    :undecodable => label != preferred
+    // If a comment has a semicolon, its start is left on the name.
+    :named(name) => label != preferred and label_of(name.cut('(').0.trim()) != preferred
+  }
 }
 
 fn section_number(param: [u8]) -> u64? {

@@ -38,6 +38,19 @@ test "one charset isn't taken for two, however sloppily it's written" {
   expect fate_of("Content-Type: text/plain{params}\n\nBuy pills", []) is :shown
 }
 
+test "a charset that can't be decoded differs from any real one, and its long lines aren't folded" {
+  header = "Content-Type: text/plain; charset*=x-unheard-of''utf-8"
+  for (rest, fate) in [
+    ("\n\nBuy pills", Fate.shown),
+    ("; charset=utf-8\n\nBuy pills", :refused),
+    ("; charset=unreadable\n\nBuy pills", :shown),
+    ("; charset=\"unreadable (a)\"\n\nBuy pills", :refused),
+    ("\n\nBuy pills\n{"x".repeat(1000)}", :refused),
+  ] {
+    expect fate_of("{header}{rest}", []) == fate
+  }
+}
+
 test "text that begins with a UTF-16 mark has to name that charset" (
   place: Place,
   is_big_endian: Bool,

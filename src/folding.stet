@@ -65,7 +65,7 @@ fn count_printed(bytes: [u8]) -> Int { bytes.count(byte => not byte.is_space()) 
 fn are_read_alike(before: mime.Headers, after: mime.Headers) -> Bool {
   before.content_type() == after.content_type()
     and before.transfer_encoding() == after.transfer_encoding()
-    and charsets.name_in(before) == charsets.name_in(after)
+    and charsets.label_in(before) == charsets.label_in(after)
     and parts.is_shown(before) == parts.is_shown(after)
     and before.file_name()?.replace(" ", "") == after.file_name()?.replace(" ", "")
 }
