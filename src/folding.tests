@@ -13,30 +13,32 @@ test "a long line is folded between its words" (sizes: List<WordSize>) {
 }
 
 // Some words, and their bytes in a charset.
-data Sample { charset: Str, words: Str, hex: Str }
+table Sample   | charset: Str   | words: Str | hex: Str {
+  us_ascii     | "us-ascii"     | "a=b"      | "613d62"
+  utf_8        | "UTF-8"        | "é€😀"     | "c3a9e282acf09f9880"
+  windows_1252 | "windows-1252" | "€é"       | "80e9"
+  koi8_r       | "koi8-r"       | "обед"     | "cfc2c5c4"
+  gb2312       | "gb2312"       | "今天"     | "bdf1ccec"
+  gb18030      | "gb18030"      | "é😀"      | "a8a69439fc36"
+  big5         | "big5"         | "許功蓋"   | "b35ca55cbb5c"
+  shift_jis    | "shift_jis"    | "ソ表あ"   | "835c955c82a0"
+  euc_kr       | "euc-kr"       | "점심"     | "c1a1bdc9"
+  iso_2022_jp  | "iso-2022-jp"  | "昼ご飯"   | "1b2442436b243448531b284278"
+  utf_7        | "utf-7"        | "昼ご飯"   | "2b5a6a7777564a6a762d"
+}
 
-const samples: [Sample] = [
-  Sample { charset: "us-ascii", words: "a=b", hex: "613d62" },
-  Sample { charset: "UTF-8", words: "é€😀", hex: "c3a9e282acf09f9880" },
-  Sample { charset: "windows-1252", words: "€é", hex: "80e9" },
-  Sample { charset: "koi8-r", words: "обед", hex: "cfc2c5c4" },
-  Sample { charset: "gb2312", words: "今天", hex: "bdf1ccec" },
-  Sample { charset: "gb18030", words: "é😀", hex: "a8a69439fc36" },
-  Sample { charset: "big5", words: "許功蓋", hex: "b35ca55cbb5c" },
-  Sample { charset: "shift_jis", words: "ソ表あ", hex: "835c955c82a0" },
-  Sample { charset: "euc-kr", words: "점심", hex: "c1a1bdc9" },
-  Sample { charset: "iso-2022-jp", words: "昼ご飯", hex: "1b2442436b243448531b284278" },
-  Sample { charset: "utf-7", words: "昼ご飯", hex: "2b5a6a7777564a6a762d" },
-]
+// README.md promises that a long line of these is folded, in 8bit or in a header.
+fn Sample.is_promised_folding(self, is_labeled: Bool = true) -> Bool {
+  self is :us_ascii | :utf_8 or (is_labeled and self is :windows_1252 | :koi8_r)
+}
 
-type SampleIndex = Int where 0 <= it < 11
 type LineSize = Int where 900 <= it <= 3100
 type Transfer = eight_bit | quoted_printable | base64
 
 // Returns a line of at least `size` bytes, and what it says.
 fn Sample.line(self, size: Int) -> (List<u8>, Text) {
   // The last of ISO-2022-JP's bytes is an x, since two escapes can't come together.
-  words = if @charset == "iso-2022-jp" { "{@words}x" } else { Text(@words) }
+  words = if self is :iso_2022_jp { "{@words}x" } else { Text(@words) }
   (padding, repeats) = ("x".repeat(size % 13), size / (@hex.size / 2) + 1)
   bytes = codec.from_hex(@hex.repeat(repeats)) else panic("it's hex")
   (concat([padding, bytes]), "{padding}{words.repeat(repeats)}")
@@ -59,24 +61,24 @@ table Transfer.header_name(self) -> Str {
 fn unfolded(text: Str) -> Text { text.replace("\r\n", "").replace(" ", "") }
 
 test "a long line keeps every character, or else its mail is refused" (
-  at: SampleIndex,
+  sample: Sample,
   size: LineSize,
   transfer: Transfer,
   is_labeled: Bool,
   wrappers: Place,
 ) {
-  (line, words) = samples[at].line(size)
+  (line, words) = sample.line(size)
   body = transfer.encode(line)
-  label = "{if is_labeled { "charset" } else { "guessed" }}={samples[at].charset}"
+  label = "{if is_labeled { "charset" } else { "guessed" }}={sample.charset}"
   header = "Content-Type: text/html; {label}\nContent-Transfer-Encoding: {transfer.header_name()}"
 
   // Without its label, UTF-7 is ASCII to anyone.
-  if not is_labeled and samples[at].charset == "utf-7" { return }
+  if not is_labeled and sample is :utf_7 { return }
 
   place = wrappers.filter(wrapper => wrapper is :in_multipart(_) | :forwarded)
   message = read_text(mail_with(concat([header, "\n\n", body]), place)) catch _ {
     is_promised =
-      transfer is :base64 or (transfer is :eight_bit and at < (if is_labeled { 4 } else { 2 }))
+      transfer is :base64 or (transfer is :eight_bit and sample.is_promised_folding(is_labeled))
     expect body.size > 998 and not is_promised
     return
   }
@@ -86,12 +88,12 @@ test "a long line keeps every character, or else its mail is refused" (
 }
 
 test "a long header keeps every character, or else its mail is refused" (
-  at: SampleIndex,
+  sample: Sample,
   size: LineSize,
   transfer: Transfer,
 ) {
-  (charset, (line, words)) = (samples[at].charset, samples[at].line(size))
-  if transfer is :eight_bit and charset == "utf-7" { return }  // A header that looks like ASCII is.
+  (charset, (line, words)) = (sample.charset, sample.line(size))
+  if transfer is :eight_bit and sample is :utf_7 { return }  // A header that looks like ASCII is.
 
   subject = match transfer {
     :eight_bit => line
@@ -101,7 +103,8 @@ test "a long header keeps every character, or else its mail is refused" (
 
   part = concat(["Content-Type: text/plain; charset={charset}\nSubject: ", subject, "\n\nHi"])
   message = read_text(mail_with(part, [])) catch _ {
-    expect "Subject: ".size + subject.size > 998 and not (transfer is :eight_bit and at < 4)
+    is_promised = transfer is :eight_bit and sample.is_promised_folding()
+    expect "Subject: ".size + subject.size > 998 and not is_promised
     return
   }
 
@@ -131,10 +134,10 @@ test "a long line never changes where a part ends, or how it's read" (padding: P
 
 test "a long line of ASCII is folded in any charset that's sure to read it as ASCII" {
   link = "https://example.org/{"x".repeat(1000)}"
-  for sample in samples {
+  for sample in Sample.all {
     header = "Content-Type: text/plain; charset={sample.charset}\n\n"
     part = concat([header, sample.line(20).0, "\n{link}\nBuy pills"])
-    expect fate_of(part, []) == (if sample.charset == "utf-7" { Fate.refused } else { :shown })
+    expect fate_of(part, []) == (if sample is :utf_7 { Fate.refused } else { :shown })
   }
 
   // This one is Japanese, since the line before it doesn't shift back.
@@ -144,7 +147,7 @@ test "a long line of ASCII is folded in any charset that's sure to read it as AS
 
 test "a line needn't be folded if it has 998 bytes, or is in a mail that's encoded" {
   header = "Content-Type: text/plain; charset=gb2312\n\nBuy pills\n"
-  line = samples[4].line(1300).0[..998]
+  line = Sample.gb2312.line(1300).0[..998]
   expect fate_of(concat([header, line]), []) is :shown
   expect fate_of(concat([header, line, "x"]), []) is :refused
   expect fate_of(concat([header, line, "x"]), [:forwarded_in_base64]) is :shown
