@@ -134,7 +134,7 @@ fn begin(edit tx: Tx, delivery: Delivery, _was_cut_short: Bool) -> Envelope? {
 }
 
 // Decides what happens to a delivery that's due. A subscriber is sent one copy at a time, or a
-// second could be on its way when the first one's rejection suspends them.
+// second could be on its way when the first one's bounce suspends them.
 fn turn(standing: Standing, threshold: Threshold, is_busy: Bool) -> Event {
   claim (result is :start)
     == (standing.status is :active and standing.bounce_score < threshold and not is_busy)
@@ -160,10 +160,10 @@ fn send(through: mail.Relay, envelope: Envelope) -> Answer {
 }
 
 fn save(edit tx: Tx, found: Delivery?, answer: Answer) {
-  // The score that's saved is one higher if their mailbox was rejected, and otherwise the same.
+  // The score that's saved is one higher if the copy bounced, and otherwise the same.
   claim before save_standing(_, was, saved) {
     saved.bounce_score
-      == was.standing.bounce_score + (if answer.outcome is :rejected { 1 } else { 0 })
+      == was.standing.bounce_score + (if answer.outcome is :bounced { 1 } else { 0 })
   }
 
   // Any other refusal leaves someone who was in good standing exactly as they were.
@@ -187,7 +187,7 @@ fn save(edit tx: Tx, found: Delivery?, answer: Answer) {
     found == some(moved) and event == :end(answer.outcome)
   }
 
-  // Neither is saved without the other, and a rejection is counted once.
+  // Neither is saved without the other, and a bounce is counted once.
   claim if succeeds {
     save_standing.calls.size == 1 and deliveries.advance returned _
   }

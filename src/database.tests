@@ -105,7 +105,7 @@ fn next_statuses(status: Status) -> List<Status> {
     :skip,
     :end(:accepted),
     :end(:deferred),
-    :end(:rejected),
+    :end(:bounced),
     :end(:refused),
     :end(:unknown),
     :review(:confirm),

@@ -51,14 +51,14 @@ pub Post is tables.Shared {
 // A mail server that misses our reply sends the mail again. It then gets the same post, with 200.
 fn receive(_: SignedIn<Text>, mail: http.Body) -> http.Response {
   incoming = message.read(mail.bytes, list_settings.get().address, Clock.now()) catch why {
-    fail refusal(why)
+    fail error_for(why)
   }
 
   (status, post) = db.transaction(tx => hold(edit tx, incoming))
   http.json(status, json.encode(post))
 }
 
-fn refusal(why: Unreadable) -> error.Error {
+fn error_for(why: Unreadable) -> error.Error {
   match why {
     :malformed(_) => error.new(422, "The mail's structure is damaged.", code: "malformed")
     :repeated_header => {

@@ -90,7 +90,7 @@ pub fn Progress.after(self, event: Event, now: Moment) -> Progress? {
   claim if @status is :sending and event is :end(outcome) {
     result is some(next)
       and (next.status is :accepted) == (outcome is :accepted)
-      and (next.status is :bounced) == (outcome is :rejected)
+      and (next.status is :bounced) == (outcome is :bounced)
       and (next.status is :refused) == (outcome is :refused)
       and (next.status is :in_review) == (outcome is :unknown)
   }
@@ -121,7 +121,7 @@ pub fn Progress.after(self, event: Event, now: Moment) -> Progress? {
   claim if result is some(next) and next.status is :accepted | :refused { event is :end(_) }
   claim if result is some(next) and next.status is :returned { event is :report(:other) }
   claim if result is some(next) and next.status is :bounced {
-    event is :end(:rejected) | :report(:mailbox)
+    event is :end(:bounced) | :report(:mailbox)
   }
 
   // A review ends as the moderator decided.
@@ -142,7 +142,7 @@ pub fn Progress.after(self, event: Event, now: Moment) -> Progress? {
     (:waiting, :postpone) => Progress { ..self, due_at: now + postponement }
     (:waiting, :skip) => @ended_as(:skipped)
     (:sending, :end(:accepted)) => @ended_as(:accepted)
-    (:sending, :end(:rejected)) => @ended_as(:bounced)
+    (:sending, :end(:bounced)) => @ended_as(:bounced)
     (:sending, :end(:refused)) => @ended_as(:refused)
     (:sending, :end(:unknown)) => @ended_as(:in_review)
     (:sending, :end(:deferred)) => @deferred(now)

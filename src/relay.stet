@@ -64,26 +64,27 @@ fn receipt_of(sent: mail.SendResult) -> Receipt {
   }
 }
 
+// The mail library calls any permanent refusal `rejected`, whether or not it's a bounce.
 fn classify(only: RecipientResult, receipt: Receipt) -> Outcome {
   // A copy is only tried again if the relay certainly didn't take it.
-  claim (result is :deferred | :rejected | :refused) == (only.status is :retry | :rejected)
+  claim (result is :deferred | :bounced | :refused) == (only.status is :retry | :rejected)
   claim (result is :accepted) == (only.status is :accepted)
 
   // A refusal only ends a delivery if it's permanent, and the relay knew whom the copy was for. An
   // earlier one is about us, and would be the same for the whole list.
-  claim (result is :rejected | :refused)
+  claim (result is :bounced | :refused)
     == (only.status is :rejected and receipt.stage is :recipients | :data | :body | :end_of_data)
 
   // Of those, just the ones about the subscriber's mailbox are held against them.
-  claim if result is :rejected | :refused {
-    (result is :rejected) == refusal_in(only, receipt).is_about_mailbox()
+  claim if result is :bounced | :refused {
+    (result is :bounced) == refusal_in(only, receipt).is_about_mailbox()
   }
 
   match (only.status, receipt.stage) {
     (:accepted, _) => :accepted
     (:outcome_unknown, _) => :unknown
     (:rejected, :recipients | :data | :body | :end_of_data) => {
-      if refusal_in(only, receipt).is_about_mailbox() { :rejected } else { :refused }
+      if refusal_in(only, receipt).is_about_mailbox() { :bounced } else { :refused }
     }
     (:rejected | :retry, _) => :deferred
   }

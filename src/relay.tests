@@ -57,7 +57,7 @@ test "each way that an attempt can end is classified" {
     (:refuse_recipient("450 4.2.0 greylisted"), :deferred),
     (:refuse_recipient("421 4.3.2 shutting down"), :deferred),
     (:refuse_recipient("530 5.7.0 sign in first"), :deferred),
-    (:refuse_recipient("550 5.1.1 no such user"), :rejected),
+    (:refuse_recipient("550 5.1.1 no such user"), :bounced),
     (:hang_up_before_message, :deferred),
     (:answer_message("451 4.3.0 try later"), :deferred),
     (:answer_message("554 5.7.1 no thanks"), :refused),
@@ -74,15 +74,15 @@ test "each way that an attempt can end is classified" {
 
 // Each reply's outcome if it answers the recipient, and if it comes later.
 const refusals: List<(Text, Outcome, Outcome)> = [
-  ("550 5.1.1 User unknown", :rejected, :rejected),
-  ("556 5.1.10 Null MX", :rejected, :rejected),
-  ("552 5.2.2 Over quota", :rejected, :rejected),
-  ("550-5.1.1 No such account\r\n550 5.1.1 Check it", :rejected, :rejected),
-  ("554-5.1.1\r\n554 5.7.1 Check it", :rejected, :rejected),
-  ("550 unknown user", :rejected, :refused),
-  ("550", :rejected, :refused),
-  ("550 spam", :rejected, :refused),
-  ("550-Sorry\r\n550 5.7.1 Blocked", :rejected, :refused),
+  ("550 5.1.1 User unknown", :bounced, :bounced),
+  ("556 5.1.10 Null MX", :bounced, :bounced),
+  ("552 5.2.2 Over quota", :bounced, :bounced),
+  ("550-5.1.1 No such account\r\n550 5.1.1 Check it", :bounced, :bounced),
+  ("554-5.1.1\r\n554 5.7.1 Check it", :bounced, :bounced),
+  ("550 unknown user", :bounced, :refused),
+  ("550", :bounced, :refused),
+  ("550 spam", :bounced, :refused),
+  ("550-Sorry\r\n550 5.7.1 Blocked", :bounced, :refused),
   ("550 5.1.0 Sender address rejected", :refused, :refused),
   ("553 5.1.8 Sender domain not found", :refused, :refused),
   ("550 5.1.11 Other", :refused, :refused),
@@ -95,7 +95,7 @@ const refusals: List<(Text, Outcome, Outcome)> = [
 
   // The mail library drops an empty first line, which is an open question in NOTES.md.
   ("550-\r\n550 5.7.1 Blocked", :refused, :refused),
-  ("554-\r\n554 5.1.1 Unknown", :rejected, :rejected),
+  ("554-\r\n554 5.1.1 Unknown", :bounced, :bounced),
 ]
 
 test "a refusal is classified by its codes and by what it answers, with or without pipelining" {

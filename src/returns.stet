@@ -175,7 +175,7 @@ fn end_delivery(edit tx: Tx, delivery: Delivery, cause: Cause) {
   ended = deliveries.advance(edit tx, delivery, :report(cause), subscriber)
   if cause is :mailbox and not ended.is_forgiven {
     threshold = list_settings.get().bounce_threshold
-    save_standing(edit tx, subscriber, subscriber.standing.after(:rejected, threshold))
+    save_standing(edit tx, subscriber, subscriber.standing.after(:bounced, threshold))
   }
 }
 

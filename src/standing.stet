@@ -28,8 +28,8 @@ pub fn Standing.held_to(self, threshold: Threshold) -> Standing {
 
 // Returns their standing once an attempt to send them a copy has ended.
 pub fn Standing.after(self, outcome: Outcome, threshold: Threshold) -> Standing {
-  // A rejection of their mailbox adds one, and nothing else changes the score.
-  claim result.bounce_score == @bounce_score + (if outcome is :rejected { 1 } else { 0 })
+  // A bounce adds one, and nothing else changes the score.
+  claim result.bounce_score == @bounce_score + (if outcome is :bounced { 1 } else { 0 })
 
   // An active subscriber is suspended exactly when their score has reached the threshold.
   claim if @status is :active {
@@ -40,10 +40,10 @@ pub fn Standing.after(self, outcome: Outcome, threshold: Threshold) -> Standing 
   claim if @status is not :active { result.status == @status }
 
   // A deferral, a refused post or a broken relay never costs anyone their place.
-  claim if outcome is not :rejected and @bounce_score < threshold { result == self }
+  claim if outcome is not :bounced and @bounce_score < threshold { result == self }
 
   scored = match outcome {
-    :rejected => Standing { ..self, bounce_score: @bounce_score + 1 }
+    :bounced => Standing { ..self, bounce_score: @bounce_score + 1 }
     :accepted | :deferred | :refused | :unknown => self
   }
 

@@ -1,11 +1,11 @@
-test "the score counts the rejections, and suspends at the threshold" (outcomes: List<Outcome>) {
+test "the score counts the bounces, and suspends at the threshold" (outcomes: List<Outcome>) {
   threshold = each(1..=4)
   var standing = Standing {}
   for outcome in outcomes { standing = standing.after(outcome, threshold) }
 
-  rejections = outcomes.count(outcome => outcome is :rejected)
-  expect standing.bounce_score == rejections
-  expect (standing.status is :suspended) == (rejections >= threshold)
+  bounces = outcomes.count(outcome => outcome is :bounced)
+  expect standing.bounce_score == bounces
+  expect (standing.status is :suspended) == (bounces >= threshold)
 }
 
 test "a lowered threshold suspends only those who have reached it" {
@@ -14,5 +14,5 @@ test "a lowered threshold suspends only those who have reached it" {
 }
 
 test "someone who left while a copy was on its way stays unsubscribed" {
-  expect Standing { status: :unsubscribed }.after(:rejected, 1).status is :unsubscribed
+  expect Standing { status: :unsubscribed }.after(:bounced, 1).status is :unsubscribed
 }

@@ -85,7 +85,7 @@ test "a deferred copy is tried again after growing gaps, and never changes the s
   })
 }
 
-test "rejections add up to a suspension, which lasts until a moderator reinstates" {
+test "bounces add up to a suspension, which lasts until a moderator reinstates" {
   with_server(() => {
     mo = log_in()
     (ann, bo) = (subscribe(mo, "ann"), subscribe(mo, "bo"))

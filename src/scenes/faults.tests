@@ -47,7 +47,7 @@ test "a deferred copy isn't sent to someone who has since left, or is over a low
   })
 }
 
-test "a rejection that races with leaving and being reinstated is counted once, or forgiven" {
+test "a bounce that races with leaving and being reinstated is counted once, or forgiven" {
   with_server(() => {
     mo = log_in()
     ann = subscribe(mo, "ann")

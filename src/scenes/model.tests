@@ -11,7 +11,7 @@ import ./helpers {
 with scenarios, Keys, keys.KeyChecks = helpers.fake_keys(), FakeRelay = fake_relay.new()
 
 // What the relay does with any attempt that an action leads to.
-type Answer = accept | defer | reject | refuse | hang_up
+type Answer = accept | defer | bounce | refuse | hang_up
 
 // What a report says.
 type Trouble = no_mailbox | spam | delay
@@ -48,7 +48,7 @@ fn Model.attempt(edit self, answer: Answer) -> Text {
     :defer => "waiting"
     :refuse => "refused"
     :hang_up => "in_review"
-    :reject => {
+    :bounce => {
       @add_point()
       "bounced"
     }
@@ -110,7 +110,7 @@ fn Model.apply(edit self, action: Action) {
 table behavior_of(answer: Answer) -> Behavior {
   :accept  => :accept
   :defer   => :refuse_recipient("452 4.2.2 mailbox full")
-  :reject  => :refuse_recipient("550 5.1.1 no such user")
+  :bounce  => :refuse_recipient("550 5.1.1 no such user")
   :refuse  => :refuse_recipient("550 5.7.1 spam")
   :hang_up => :hang_up_after_message
 }
@@ -187,15 +187,15 @@ test "a subscriber is suspended and reinstated twice, with copies waiting and in
     :publish(:defer),
     :publish(:hang_up),
     :publish(:hang_up),
-    :publish(:reject),
-    :resend(:reject),
+    :publish(:bounce),
+    :resend(:bounce),
     :let_days_pass(:accept),
     :reinstate,
     :resend(:hang_up),
     :resend(:defer),
     :publish(:defer),
     :publish(:defer),
-    :let_days_pass(:reject),
+    :let_days_pass(:bounce),
     :unsubscribe,
     :reinstate,
     :publish(:accept),
@@ -204,7 +204,7 @@ test "a subscriber is suspended and reinstated twice, with copies waiting and in
 
 test "refused copies are resent to a subscriber who stays, leaves and comes back" {
   check_history([
-    :publish(:reject),
+    :publish(:bounce),
     :publish(:refuse),
     :publish(:refuse),
     :publish(:hang_up),
@@ -252,11 +252,11 @@ test "posts are resent to a subscriber who is suspended and comes back" {
     :publish(:refuse),
     :publish(:refuse),
     :publish(:hang_up),
-    :publish(:reject),
+    :publish(:bounce),
     :resend_post(2, :accept),
     :resend(:refuse),
     :resend_post(0, :refuse),
-    :resend_post(0, :reject),
+    :resend_post(0, :bounce),
     :resend_post(1, :accept),
     :reinstate,
     :resend_post(0, :accept),
