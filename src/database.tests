@@ -111,8 +111,8 @@ fn next_statuses(status: Status) -> List<Status> {
     :review(:confirm),
     :review(:drop),
     :review(:resend),
-    :report(:mailbox),
-    :report(:other),
+    :report(:bounced),
+    :report(:returned),
   ]
   [0, 10].flat_map(deferrals => {
     was = progress.Progress { status, attempts: 1, deferrals, due_at: none }

@@ -80,7 +80,7 @@ pub fn advance(edit tx: Tx, delivery: Delivery, event: Event, subscriber: Subscr
 
   claim if succeeds {
     result.is_forgiven
-      == (if event is :report(:mailbox) {
+      == (if event is :report(:bounced) {
         subscriber.reinstatements > delivery.reinstatements_seen
       } else {
         delivery.is_forgiven
@@ -91,7 +91,7 @@ pub fn advance(edit tx: Tx, delivery: Delivery, event: Event, subscriber: Subscr
   if event is :start {
     next.tag = delivery.tag else return_address.new_tag()
     next.reinstatements_seen = subscriber.reinstatements
-  } else if event is :report(:mailbox) {
+  } else if event is :report(:bounced) {
     next.is_forgiven = subscriber.reinstatements > delivery.reinstatements_seen
   }
 

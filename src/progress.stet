@@ -2,6 +2,7 @@
 import json { Json }
 import sql { Row }
 import ./outcome { Outcome }
+import ./return_effect { Ending }
 
 // An attempt can only start from `waiting`. It's saved as `sending` before the relay is called.
 pub type Status =
@@ -31,9 +32,7 @@ pub type Event =
   | skip
   | end(Outcome)
   | review(Decision)
-  | report(Cause)  // A report by mail says that the copy failed.
-
-pub type Cause = mailbox | other
+  | report(Ending)  // A report by mail says that the copy failed.
 
 // What a moderator may do with a delivery in review. One that was refused or given up can be
 // resent too.
@@ -62,10 +61,10 @@ pub fn Progress.after(self, event: Event, now: Moment) -> Progress? {
   // Only a moderator or a report takes a delivery out of review, and they always can.
   claim if @status is :in_review { (result is not none) == (event is :review(_) | :report(_)) }
 
-  // A report only ends a delivery that the relay may have taken, and does so by its cause.
-  claim if event is :report(cause) and result is some(next) {
+  // A report only ends a delivery that the relay may have taken, and does so as it says.
+  claim if event is :report(ending) and result is some(next) {
     @status is :accepted | :in_review | :confirmed | :dropped
-      and next.status == (if cause is :mailbox { Status.bounced } else { :returned })
+      and next.status == (if ending is :bounced { Status.bounced } else { :returned })
   }
 
   // A refused delivery stays so until a moderator resends it, which they always can.
@@ -119,9 +118,9 @@ pub fn Progress.after(self, event: Event, now: Moment) -> Progress? {
   // Only the relay's own answer makes a delivery accepted or refused, and only a report makes it
   // returned. Either can make it bounced.
   claim if result is some(next) and next.status is :accepted | :refused { event is :end(_) }
-  claim if result is some(next) and next.status is :returned { event is :report(:other) }
+  claim if result is some(next) and next.status is :returned { event is :report(:returned) }
   claim if result is some(next) and next.status is :bounced {
-    event is :end(:bounced) | :report(:mailbox)
+    event is :end(:bounced) | :report(:bounced)
   }
 
   // A review ends as the moderator decided.
@@ -152,9 +151,8 @@ pub fn Progress.after(self, event: Event, now: Moment) -> Progress? {
     (:in_review | :given_up | :refused, :review(:resend)) => {
       Progress { ..self, status: :waiting, deferrals: 0, due_at: now }
     }
-    (:accepted | :in_review | :confirmed | :dropped, :report(cause)) => {
-      @ended_as(if cause is :mailbox { :bounced } else { :returned })
-    }
+    (:accepted | :in_review | :confirmed | :dropped, :report(:bounced)) => @ended_as(:bounced)
+    (:accepted | :in_review | :confirmed | :dropped, :report(:returned)) => @ended_as(:returned)
     else => none
   }
 }

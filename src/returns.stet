@@ -14,10 +14,11 @@ import ./callers
 import ./deliveries { Delivery, lock_subscriber, save_answer }
 import ./list_settings
 import ./moderators { Moderator }
-import ./progress { Cause, Status }
+import ./progress { Status }
 import ./refusal
 import ./report { Report }
 import ./return_address { Tag }
+import ./return_effect { Effect, Ending }
 import ./subscribers { is_status_due, save_standing }
 
 const max_mail_bytes = 12 << 20
@@ -30,11 +31,6 @@ pub fn add_routes(edit router: http.Router<Text>) {
     group.query("GET /returns/:id/message", download_message)
   })
 }
-
-type Effect = unmatched | unread | ignored | bounced | returned
-Effect is Json { ignored as "none" }
-Effect is Row { ignored as "none" }
-Effect is http.Query { ignored as "none" }
 
 // The row also has the message, which is only read where it's needed, since it may be large.
 data ReturnedMail is Json, Row { id: Int, received_at: Moment, delivery_id: Int?, effect: Effect }
@@ -77,10 +73,10 @@ fn take_in(edit tx: Tx, incoming: Incoming) -> (u16, ReturnedMail) {
   }
 
   // Only that delivery is ended, by a mail that's newly kept, and as its effect says.
-  claim before end_delivery(_, ended, cause) {
+  claim before end_delivery(_, ended, ending) {
     last lock_delivery(_, incoming.tag) returned some(ended)
       and last keep(_, _, _, effect) returned some(_)
-      and effect == (if cause is :mailbox { Effect.bounced } else { :returned })
+      and effect == ending
   }
 
   // That happens once for each such mail.
@@ -106,7 +102,7 @@ fn take_in(edit tx: Tx, incoming: Incoming) -> (u16, ReturnedMail) {
   if effect is :bounced | :returned
       and found is some(delivery)
       and incoming.report is some(failure) {
-    end_delivery(edit tx, delivery, if effect is :bounced { :mailbox } else { :other })
+    end_delivery(edit tx, delivery, effect)
     save_answer(edit tx, delivery, failure.summary())
   }
 
@@ -145,10 +141,10 @@ fn effect_of(status: Status?, found: Report?) -> Effect {
   if refusal.is_mailbox_code(said.status) { :bounced } else { :returned }
 }
 
-fn end_delivery(edit tx: Tx, delivery: Delivery, cause: Cause) {
+fn end_delivery(edit tx: Tx, delivery: Delivery, ending: Ending) {
   claim before deliveries.advance(_, moved, event, subscriber) {
     moved == delivery
-      and event == :report(cause)
+      and event == :report(ending)
       and last lock_subscriber(_, delivery) returned subscriber
   }
 
@@ -159,12 +155,12 @@ fn end_delivery(edit tx: Tx, delivery: Delivery, cause: Cause) {
       and is_status_due(was.standing, saved)
   }
 
-  // That's exactly when it's about their mailbox, and they weren't reinstated after its last start.
+  // That's exactly when it's a bounce, and they weren't reinstated after its last start.
   claim if succeeds {
     deliveries.advance returned _
       and last lock_subscriber(_, delivery) returned locked
       and save_standing.calls.size
-        == (if cause is :mailbox and locked.reinstatements <= delivery.reinstatements_seen {
+        == (if ending is :bounced and locked.reinstatements <= delivery.reinstatements_seen {
           1
         } else {
           0
@@ -172,10 +168,10 @@ fn end_delivery(edit tx: Tx, delivery: Delivery, cause: Cause) {
   }
 
   subscriber = lock_subscriber(edit tx, delivery)
-  ended = deliveries.advance(edit tx, delivery, :report(cause), subscriber)
-  if cause is :mailbox and not ended.is_forgiven {
+  ended = deliveries.advance(edit tx, delivery, :report(ending), subscriber)
+  if ending is :bounced and not ended.is_forgiven {
     threshold = list_settings.get().bounce_threshold
-    save_standing(edit tx, subscriber, subscriber.standing.after(:bounced, threshold))
+    save_standing(edit tx, subscriber, subscriber.standing.after_bounce(threshold))
   }
 }
 

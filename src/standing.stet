@@ -42,10 +42,13 @@ pub fn Standing.after(self, outcome: Outcome, threshold: Threshold) -> Standing 
   // A deferral, a refused post or a broken relay never costs anyone their place.
   claim if outcome is not :bounced and @bounce_score < threshold { result == self }
 
-  scored = match outcome {
-    :bounced => Standing { ..self, bounce_score: @bounce_score + 1 }
-    :accepted | :deferred | :refused | :unknown => self
+  match outcome {
+    :bounced => @after_bounce(threshold)
+    :accepted | :deferred | :refused | :unknown => @held_to(threshold)
   }
+}
 
-  scored.held_to(threshold)
+// Returns their standing once a copy has bounced, whether the relay said so or a report did.
+pub fn Standing.after_bounce(self, threshold: Threshold) -> Standing {
+  Standing { ..self, bounce_score: @bounce_score + 1 }.held_to(threshold)
 }
