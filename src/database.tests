@@ -1,95 +1,14 @@
 // Tries plain statements on the tables, with no server, as a new route or an operator might.
-import fake_net
+import keys
 import sql
-import server/test_db
+import server/scenarios
 import ./progress { Status }
-
-with fake_net.Network = test_db.network(),
-  Net = fake_net.FakeNet {},
-  test_db.TestDb = test_db.new(Migrations.steps)
-
-// The database starts with the moderator mo, an approved post (1) and a held one (2).
-fn with_database(work: fn(take db.Database)) {
-  test_db.connect(db.all_read_committed(), connection => {
-    with db.Pool = db.new_pool(), db.Db = connection {
-      _ = db.execute("insert into st_member (id, name, stamp) values ('mo', 'mo', '1')")
-      _ = db.execute("""
-        insert into post
-          (fingerprint, status, decided_by, sender_name, sender_address, subject, message)
-        values ('1', 'approved', 'mo', '', '', '', ''), ('2', 'held', null, '', '', '', '')
-        """)
-    }
-
-    work(connection)
-  })
+import ./scenes/helpers
+import ./scenes/plain_sql {
+  add_delivery, broken_rule, each_breaks, keep_report, move, with_database,
 }
 
-// Runs the statements in one transaction. Returns the rule that it broke, or "" if it was
-// committed.
-fn broken_rule(statements: [sql.Statement]) -> Text {
-  db.transaction(tx => for statement in statements { tx.must_change(statement) }) catch e {
-    return "{e}".trim_prefix("it broke the rule ")
-  }
-
-  ""
-}
-
-fn each_breaks(rule: Str, statements: [sql.Statement]) {
-  for at in 0..statements.size { expect broken_rule(statements[at..at + 1]) == rule }
-}
-
-// Changes a delivery's status, with everything that has to go with that change.
-fn move(id: Int, from: Status, to: Status) -> Text {
-  is_report = from is not :sending and to is :bounced | :returned
-  is_review = from is :in_review | :given_up | :refused and not is_report
-  is_deferral = from is :sending and to is :waiting | :given_up
-  points = if to is :bounced { 1 } else { 0 }
-  var statements: List<sql.Statement> = [
-    """
-      update delivery set
-        status = {to},
-        attempts = attempts + case when {to is :sending} then 1 else 0 end,
-        deferrals = case
-          when {is_deferral} then deferrals + 1 when {to is :waiting} then 0 else deferrals end,
-        reviewed_by = case when {is_review} then 'mo' else reviewed_by end,
-        reviewed_attempt = case when {is_review} then attempts else reviewed_attempt end
-      where id = {id}
-      """,
-    "update subscriber set bounce_score = bounce_score + {points} where id = {id}",
-  ]
-  if is_report { statements.push(keep_report(id, to.name)) }
-  broken_rule(statements)
-}
-
-fn keep_report(id: Int, effect: Str) -> sql.Statement {
-  """
-    insert into returned_mail (fingerprint, delivery_id, effect, message)
-    values (gen_random_uuid()::text, {id}, {effect}, '')
-    """
-}
-
-// Adds a subscriber and their delivery of post 1, which both get this id, and takes it to a status.
-fn add_delivery(id: Int, status: Status) {
-  address = "{id}@example.com"
-  expect broken_rule([
-    "insert into subscriber (id, address) values ({id}, {address})",
-    "insert into delivery (id, post_id, subscriber_id) values ({id}, 1, {id})",
-  ]) == ""
-
-  path: List<Status> = match status {
-    :waiting => []
-    :sending | :skipped => [status]
-    :accepted | :bounced | :refused | :in_review | :given_up => [:sending, status]
-    :confirmed | :dropped => [:sending, :in_review, status]
-    :returned => [:sending, :accepted, status]
-  }
-
-  var from = Status.waiting
-  for to in path {
-    expect move(id, from, to) == ""
-    from = to
-  }
-}
+with scenarios, Keys, keys.KeyChecks = helpers.fake_keys()
 
 fn reinstate_all() {
   expect broken_rule([
@@ -121,7 +40,7 @@ fn next_statuses(status: Status) -> List<Status> {
 }
 
 test "the database allows just the changes of status that the proved rules make" {
-  with_database(connection => with db.Pool = db.new_pool(), db.Db = connection {
+  with_database(() => {
     from = each(Status.all)
     for id, to in Status.all {
       if to == from { continue }
@@ -132,7 +51,7 @@ test "the database allows just the changes of status that the proved rules make"
 }
 
 test "with no report, a delivery only leaves review by a decision about its last attempt" {
-  with_database(connection => with db.Pool = db.new_pool(), db.Db = connection {
+  with_database(() => {
     add_delivery(1, :in_review)
     add_delivery(2, :given_up)
     each_breaks("review_needs_a_moderator_v3", [
@@ -154,7 +73,7 @@ test "with no report, a delivery only leaves review by a decision about its last
 }
 
 test "a refused delivery is only queued again by a moderator's decision about its last attempt" {
-  with_database(connection => with db.Pool = db.new_pool(), db.Db = connection {
+  with_database(() => {
     add_delivery(1, :refused)
     each_breaks("review_needs_a_moderator_v3", [
       "update delivery set status = 'waiting'",
@@ -171,7 +90,7 @@ test "a refused delivery is only queued again by a moderator's decision about it
 }
 
 test "an attempt can't be queued again without a deferral, or go uncounted" {
-  with_database(connection => with db.Pool = db.new_pool(), db.Db = connection {
+  with_database(() => {
     add_delivery(1, :sending)
     add_delivery(2, :waiting)
     each_breaks("attempts_and_deferrals_are_counted", [
@@ -184,7 +103,7 @@ test "an attempt can't be queued again without a deferral, or go uncounted" {
 }
 
 test "a delivery can't be removed, added halfway, or turned into another" {
-  with_database(connection => with db.Pool = db.new_pool(), db.Db = connection {
+  with_database(() => {
     add_delivery(1, :accepted)
     expect broken_rule(["insert into subscriber (id, address) values (2, 'bo@example.com')"]) == ""
 
@@ -200,7 +119,7 @@ test "a delivery can't be removed, added halfway, or turned into another" {
 }
 
 test "a score rises by one with each bounced delivery, and in no other way" {
-  with_database(connection => with db.Pool = db.new_pool(), db.Db = connection {
+  with_database(() => {
     add_delivery(1, :sending)
     add_point: sql.Statement = "update subscriber set bounce_score = bounce_score + 1"
     bounce: sql.Statement = "update delivery set status = 'bounced'"
@@ -225,7 +144,7 @@ test "a score rises by one with each bounced delivery, and in no other way" {
 }
 
 test "a score only falls, and a suspension only ends, when a moderator reinstates" {
-  with_database(connection => with db.Pool = db.new_pool(), db.Db = connection {
+  with_database(() => {
     add_delivery(1, :bounced)
     suspend: sql.Statement = "update subscriber set status = 'suspended'"
     expect broken_rule([suspend]) == ""
@@ -254,10 +173,10 @@ test "a score only falls, and a suspension only ends, when a moderator reinstate
 }
 
 test "a tag belongs to one delivery, for good" {
-  with_database(connection => with db.Pool = db.new_pool(), db.Db = connection {
+  with_database(() => {
     for id in [1, 2] { add_delivery(id, :waiting) }
     expect broken_rule(["update delivery set tag = 'a' where id = 1"]) == ""
-    expect broken_rule(["update delivery set tag = 'a' where id = 2"]) == "it already exists"
+    expect broken_rule(["update delivery set tag = 'a' where id = 2"]) == "delivery_by_tag"
     each_breaks("delivery_keeps_its_tag", [
       "update delivery set tag = 'b' where id = 1",
       "update delivery set tag = null where id = 1",
@@ -266,7 +185,7 @@ test "a tag belongs to one delivery, for good" {
 }
 
 test "a delivery only comes back along with a report on it, which says so and is kept" {
-  with_database(connection => with db.Pool = db.new_pool(), db.Db = connection {
+  with_database(() => {
     from: Status = each(:accepted, :in_review, :confirmed, :dropped)
     (to, other, points) = each(("bounced", "returned", 1), ("returned", "bounced", 0))
     add_delivery(1, from)
@@ -281,14 +200,14 @@ test "a delivery only comes back along with a report on it, which says so and is
 
     expect broken_rule([keep_report(1, to)]) == "report_has_its_effect"
     expect broken_rule([step, score, keep_report(1, to)]) == ""
-    expect broken_rule([keep_report(1, to)]) == "it already exists"
+    expect broken_rule([keep_report(1, to)]) == "one_deciding_report"
     expect broken_rule(["update returned_mail set effect = 'none'"]) == "returned_mail_is_final"
     expect broken_rule(["delete from returned_mail"]) == "deciding_report_is_kept"
   })
 }
 
 test "a report costs one point if it's a bounce, and none if it isn't" {
-  with_database(connection => with db.Pool = db.new_pool(), db.Db = connection {
+  with_database(() => {
     add_delivery(1, :accepted)
     (to, points) = each(("bounced", 0), ("bounced", 2), ("returned", 1))
     expect broken_rule([
@@ -300,7 +219,7 @@ test "a report costs one point if it's a bounce, and none if it isn't" {
 }
 
 test "a report is forgiven exactly when a reinstatement came after the attempt began" {
-  with_database(connection => with db.Pool = db.new_pool(), db.Db = connection {
+  with_database(() => {
     add_delivery(1, :accepted)
     forgive: sql.Statement = "update delivery set status = 'bounced', is_forgiven = true"
     bounce: sql.Statement = "update delivery set status = 'bounced'"
@@ -319,7 +238,7 @@ test "a report is forgiven exactly when a reinstatement came after the attempt b
 }
 
 test "an attempt notes the reinstatements so far, and the relay's own refusal isn't forgiven" {
-  with_database(connection => with db.Pool = db.new_pool(), db.Db = connection {
+  with_database(() => {
     add_delivery(1, :waiting)
     reinstate_all()
     each_breaks("attempt_notes_the_reinstatements", [

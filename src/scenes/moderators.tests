@@ -8,6 +8,7 @@ import server/test_db
 import ../database
 import ./fake_relay { FakeRelay }
 import ./helpers { credentials, log_in, new_post, password, with_rows, with_server }
+import ./plain_sql { execute }
 
 with scenarios, Keys, keys.KeyChecks = helpers.fake_keys(), FakeRelay = fake_relay.new()
 
@@ -112,11 +113,7 @@ const earlier_rows: Sql = """
 
 // A password only matches a hash that was made in the same test.
 fn share_admins_password() {
-  with db.Pool = db.new_pool(), db.Db = test_db.of_scene() {
-    _ = db.execute(
-      "update st_member set stamp = (select stamp from st_member where name = 'admin')"
-    )
-  }
+  execute("update st_member set stamp = (select stamp from st_member where name = 'admin')")
 }
 
 const names: [Str] = ["ann", "mo", "bob", "admin", "cy", "dee"]

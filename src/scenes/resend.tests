@@ -12,6 +12,7 @@ import ./helpers {
   credentials, deliveries_become, delivery_statuses, hand_back, log_in, mail_server, new_post,
   publish, report_of, review, standing_of, standings, start_list, subscribe, with_server,
 }
+import ./plain_sql { execute }
 
 with scenarios, Keys, keys.KeyChecks = helpers.fake_keys(), FakeRelay = fake_relay.new()
 
@@ -351,10 +352,7 @@ fn hold_review_of_second_copy() -> Int {
 test "if the database refuses one copy, resending the post queues none" {
   with_server(() => {
     mo = start_with_refused_post()
-    with db.Pool = db.new_pool(), db.Db = test_db.of_scene() {
-      _ = db.execute("alter table delivery add check (id <> 3 or status = 'refused')")
-    }
-
+    execute("alter table delivery add check (id <> 3 or status = 'refused')")
     expect mo.post("/posts/1/resend", "").status() == 400  // As for any broken constraint.
     expect consistently(5s, () => delivery_statuses() == "refused refused refused")
     expect FakeRelay.transactions().size == 3
