@@ -93,7 +93,7 @@ const refusals: List<(Text, Outcome, Outcome)> = [
   ("530 5.7.0 Authentication required", :deferred, :deferred),
   ("550 5.4.5 Daily quota exceeded", :deferred, :deferred),
 
-  // The mail library drops an empty first line, which is an open question in NOTES.md.
+  // The mail library drops an empty first line, so these are read by their second.
   ("550-\r\n550 5.7.1 Blocked", :refused, :refused),
   ("554-\r\n554 5.1.1 Unknown", :bounced, :bounced),
 ]

@@ -4,11 +4,11 @@ import json
 import keys { FakeKeys }
 import sql
 import server/db { Schema }
-import server/scenarios { Reply, TestClient, anonymous, as_user, becomes_true }
+import server/scenarios { Reply, TestClient, anonymous, as_user, becomes_true, move_clock }
 import server/test_db
 import ../database
 import ../main
-import ./fake_relay
+import ./fake_relay { Behavior, FakeRelay, attempts_for }
 
 pub const password: Str = "a password for tests"
 const inbound_token: Str = "the mail server's token for tests"
@@ -61,11 +61,17 @@ pub fn standing_of(moderator: TestClient, subscriber: Str) -> Text {
   "{shown.text_at("status")} {shown.int_at("bounce_score")}"
 }
 
+pub const names: [Str] = ["ann", "bob", "cy"]
+
 // Subscribes Ann, Bob and Cy, and returns a moderator.
 pub fn start_list() -> TestClient {
   mo = log_in()
-  for name in ["ann", "bob", "cy"] { _ = subscribe(mo, name) }
+  for name in names { _ = subscribe(mo, name) }
   mo
+}
+
+pub fn treat_all(behavior: Behavior) {
+  for name in names { FakeRelay.treat(name, behavior) }
 }
 
 pub fn standings(mo: TestClient) -> Text {
@@ -136,6 +142,17 @@ pub fn delivery_statuses() -> Text {
 
 pub fn deliveries_become(statuses: Str, time: Duration = 10s) -> Bool {
   becomes_true(time, () => delivery_statuses() == statuses)
+}
+
+// Lets the last delivery, which the relay keeps deferring, use up its eleven tries. It's to `name`,
+// and `others` are the statuses of the deliveries before it.
+pub fn run_out_of_tries(name: Str, others: Str = "") {
+  for tries in 1..=11 {
+    expect becomes_true(10s, () => attempts_for(name).size == tries)
+    status = if tries < 11 { "waiting" } else { "given_up" }
+    expect deliveries_become("{others} {status}".trim())
+    move_clock(48h)
+  }
 }
 
 pub fn tag_of(delivery: Int) -> Text {

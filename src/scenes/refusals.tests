@@ -8,18 +8,13 @@ import ../database
 import ./fake_relay { Behavior, FakeRelay, attempts_for }
 import ./helpers {
   deliveries_become, log_in, publish, review, standing_of, standings, start_list, subscribe,
-  with_rows, with_server,
+  treat_all, with_rows, with_server,
 }
 
 with scenarios, Keys, keys.KeyChecks = helpers.fake_keys(), FakeRelay = fake_relay.new()
 
-const names: [Str] = ["ann", "bob", "cy"]
 const too_big: Str = "552 5.3.4 Message too big"
 const user_unknown: Str = "550 5.1.1 User unknown"
-
-fn treat_all(behavior: Behavior) {
-  for name in names { FakeRelay.treat(name, behavior) }
-}
 
 test "three posts that are too big cost nobody a point, and aren't tried again" {
   with_server(() => {

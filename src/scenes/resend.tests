@@ -3,26 +3,20 @@ import keys
 import sql
 import tasks
 import server/db
-import server/scenarios {
-  TestClient, anonymous, becomes_true, consistently, move_clock, start, wait,
-}
+import server/scenarios { TestClient, anonymous, becomes_true, consistently, start, wait }
 import server/test_db
 import ./fake_relay { Behavior, FakeRelay, attempts_for }
 import ./helpers {
-  credentials, deliveries_become, delivery_statuses, hand_back, log_in, mail_server, new_post,
-  publish, report_of, review, standing_of, standings, start_list, subscribe, with_server,
+  credentials, deliveries_become, delivery_statuses, hand_back, log_in, mail_server, names,
+  new_post, publish, report_of, review, run_out_of_tries, standing_of, standings, start_list,
+  subscribe, treat_all, with_server,
 }
 import ./plain_sql { execute }
 
 with scenarios, Keys, keys.KeyChecks = helpers.fake_keys(), FakeRelay = fake_relay.new()
 
-const names: [Str] = ["ann", "bob", "cy"]
 const refusal: Behavior = :refuse_recipient("554 5.7.1 Relay access denied")
 const deferral: Behavior = :refuse_recipient("451 4.3.0 Try later")
-
-fn treat_all(behavior: Behavior) {
-  for name in names { FakeRelay.treat(name, behavior) }
-}
 
 // The first post is refused for Ann, Bob and Cy, and then the relay is mended.
 fn start_with_refused_post() -> TestClient {
@@ -78,11 +72,7 @@ test "a copy that was given up is resent with a fresh set of tries, and an accep
     FakeRelay.treat("bob", refusal)
     FakeRelay.treat("cy", deferral)
     publish(mo, "Lunch")
-    for tries in 1..=11 {
-      expect becomes_true(10s, () => attempts_for("cy").size == tries)
-      expect deliveries_become("accepted refused {if tries < 11 { "waiting" } else { "given_up" }}")
-      move_clock(48h)
-    }
+    run_out_of_tries("cy", others: "accepted refused")
 
     FakeRelay.treat("bob", :accept)
     expect resend(mo) == 2

@@ -8,8 +8,8 @@ import server/test_db
 import ../database
 import ./fake_relay { FakeRelay, attempts_for }
 import ./helpers {
-  deliveries_become, delivery_statuses, hand_back, log_in, mail_server, publish, report_of, review,
-  standings, standing_of, start_list, subscribe, with_rows, with_server,
+  deliveries_become, delivery_statuses, hand_back, log_in, mail_server, names, publish, report_of,
+  review, standings, standing_of, start_list, subscribe, treat_all, with_rows, with_server,
 }
 
 with scenarios, Keys, keys.KeyChecks = helpers.fake_keys(), FakeRelay = fake_relay.new()
@@ -213,7 +213,7 @@ test "only the tag picks the delivery" {
 test "a report settles a copy that's in review, confirmed or dropped" {
   with_server(() => {
     mo = start_list()
-    for name in ["ann", "bob", "cy"] { FakeRelay.treat(name, :hang_up_after_message) }
+    treat_all(:hang_up_after_message)
     send_posts(mo, 1)
     expect review(mo, 2, "confirm", 1).status() == 200 and review(mo, 3, "drop", 1).status() == 200
 
@@ -289,7 +289,7 @@ test "what counts is when the last attempt began, and not the first one or the a
     FakeRelay.treat("bob", :accept)
     move_clock(5m)
     expect deliveries_become("accepted accepted confirmed")
-    for name in ["ann", "bob", "cy"] { expect effect_of(address_of(name)) == "bounced" }
+    for name in names { expect effect_of(address_of(name)) == "bounced" }
     expect standings(mo) == "active 0, active 1, active 0"
   })
 }

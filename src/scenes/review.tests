@@ -1,8 +1,10 @@
 import keys
 import tasks
-import server/scenarios { becomes_true, consistently, move_clock }
+import server/scenarios { becomes_true, consistently }
 import ./fake_relay { FakeRelay, attempts_for }
-import ./helpers { deliveries_become, log_in, publish, review, standing_of, subscribe, with_server }
+import ./helpers {
+  deliveries_become, log_in, publish, review, run_out_of_tries, standing_of, subscribe, with_server,
+}
 
 with scenarios, Keys, keys.KeyChecks = helpers.fake_keys(), FakeRelay = fake_relay.new()
 
@@ -52,12 +54,7 @@ test "a copy is given up after eleven deferrals, until a moderator resends it" {
     ann = subscribe(mo, "ann")
     FakeRelay.treat("ann", :answer_message("451 4.3.0 try later"))
     publish(mo, "Lunch")
-    for tries in 1..=11 {
-      expect becomes_true(10s, () => attempts_for("ann").size == tries)
-      expect deliveries_become(if tries < 11 { "waiting" } else { "given_up" })
-      move_clock(48h)
-    }
-
+    run_out_of_tries("ann")
     expect consistently(5s, () => attempts_for("ann").size == 11)
     expect standing_of(mo, ann) == "active 0"
 
