@@ -1,12 +1,15 @@
-// The database has to refuse these writes, which no route should ever try.
+// The database under a real server: writes that it has to refuse, and upgrades from older builds.
 import keys
 import sql
 import server/db { Schema }
 import server/scenarios { kill }
+import server/test_db
 import ../database
+import ../main
 import ./fake_relay { FakeRelay }
 import ./helpers {
-  deliveries_become, log_in, new_post, publish, standing_of, subscribe, with_rows, with_server,
+  Migration, deliveries_become, log_in, new_post, publish, standing_of, steps_before, subscribe,
+  with_rows, with_server,
 }
 import ./plain_sql { broken_rule, each_breaks }
 
@@ -57,6 +60,15 @@ test "an accepted delivery can't be queued again, and a subscriber has one attem
   })
 }
 
+test "each migration that scenes stop before is at the position that they take it to be" {
+  migration = each(Migration.all)
+  has_run = each(false, true)
+  steps = database.Migrations.steps[..migration.position + (if has_run { 1 } else { 0 })]
+  test_db.run(main.main, steps, autostart: false, () => {
+    expect test_db.rows("select name from st_step").has([some(migration.name)]) == has_run
+  })
+}
+
 // Ann had three bounces, was reinstated, and has had one since.
 const earlier_rows: Sql = """
   insert into st_member (id, name, stamp) values ('mo', 'mo', '1');
@@ -68,7 +80,7 @@ const earlier_rows: Sql = """
   """
 
 test "a score from before the database counted bounces is kept, and goes on from there" {
-  with_rows([earlier_rows], database.Migrations.steps[..14], () => {
+  with_rows([earlier_rows], steps_before(:add_reviewed_attempt), () => {
     mo = log_in()
     expect standing_of(mo, "/subscribers/1") == "active 1"
 

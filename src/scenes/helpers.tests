@@ -20,6 +20,19 @@ pub fn fake_keys() -> FakeKeys {
 
 pub fn with_server(scene: fn()) { with_rows([], scene: scene) }
 
+// The migrations that scenes upgrade from just before. The library keeps a step's name to itself,
+// so scenes/database.tests checks these positions against the database.
+pub table Migration           | position: Int {
+  add_reviewed_attempt        | 14
+  review_needs_a_moderator_v2 | 28
+  add_delivery_tag            | 32
+  rank_admins                 | 49
+}
+
+pub fn steps_before(migration: Migration) -> List<db.Step> {
+  copy database.Migrations.steps[..migration.position]
+}
+
 // The database starts with these migrations and rows, and the server runs any later migrations.
 pub fn with_rows(inserts: [Sql], steps: [db.Step] = database.Migrations.steps, scene: fn()) {
   settings: [Str] = [

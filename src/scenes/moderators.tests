@@ -2,12 +2,10 @@ import json
 import keys
 import sql
 import tasks
-import server/db { Schema }
 import server/scenarios { TestClient, anonymous, as_user, fill_in_path, served_routes, start, wait }
 import server/test_db
-import ../database
 import ./fake_relay { FakeRelay }
-import ./helpers { credentials, log_in, new_post, password, with_rows, with_server }
+import ./helpers { credentials, log_in, new_post, password, steps_before, with_rows, with_server }
 import ./plain_sql { execute }
 
 with scenarios, Keys, keys.KeyChecks = helpers.fake_keys(), FakeRelay = fake_relay.new()
@@ -122,7 +120,7 @@ type Action = restart_as(Name) | try_to_disable(Name, Name)
 type Actions = List<Action> where it.size <= 8
 
 fn check_history(actions: [Action]) {
-  with_rows([earlier_rows], database.Migrations.steps[..49], () => {
+  with_rows([earlier_rows], steps_before(:rank_admins), () => {
     share_admins_password()
     var admins: List<Str> = ["ann", "bob", "admin"], disabled = Set<Text>()
     var clients = Map.of(names[..4], name => (Text(name), log_in(name)))

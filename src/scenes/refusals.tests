@@ -2,13 +2,11 @@
 import keys
 import sql
 import tasks
-import server/db { Schema }
 import server/scenarios { becomes_true, consistently, kill, start, wait }
-import ../database
 import ./fake_relay { Behavior, FakeRelay, attempts_for }
 import ./helpers {
-  deliveries_become, log_in, publish, review, standing_of, standings, start_list, subscribe,
-  treat_all, with_rows, with_server,
+  deliveries_become, log_in, publish, review, standing_of, standings, start_list, steps_before,
+  subscribe, treat_all, with_rows, with_server,
 }
 
 with scenarios, Keys, keys.KeyChecks = helpers.fake_keys(), FakeRelay = fake_relay.new()
@@ -163,7 +161,7 @@ const earlier_rows: Sql = """
   """
 
 test "what bounced before there were refused deliveries stays so, until a reinstatement" {
-  with_rows([earlier_rows], database.Migrations.steps[..28], () => {
+  with_rows([earlier_rows], steps_before(:review_needs_a_moderator_v2), () => {
     mo = log_in()
     expect deliveries_become("bounced bounced bounced")
     expect mo.get("/deliveries/1").text_at("last_answer") == too_big

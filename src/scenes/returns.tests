@@ -2,14 +2,13 @@
 import keys
 import sql
 import tasks
-import server/db { Schema }
 import server/scenarios { TestClient, becomes_true, consistently, kill, move_clock, start, wait }
 import server/test_db
-import ../database
 import ./fake_relay { FakeRelay, attempts_for }
 import ./helpers {
   deliveries_become, delivery_statuses, hand_back, log_in, mail_server, names, publish, report_of,
-  review, standings, standing_of, start_list, subscribe, treat_all, with_rows, with_server,
+  review, standings, standing_of, start_list, steps_before, subscribe, treat_all, with_rows,
+  with_server,
 }
 
 with scenarios, Keys, keys.KeyChecks = helpers.fake_keys(), FakeRelay = fake_relay.new()
@@ -378,7 +377,7 @@ const earlier_rows: Sql = """
   """
 
 test "a delivery from before tags stays as it is, and gets one if it's tried again" {
-  with_rows([earlier_rows], database.Migrations.steps[..32], () => {
+  with_rows([earlier_rows], steps_before(:add_delivery_tag), () => {
     mo = log_in()
     expect deliveries_become("bounced accepted accepted")
     expect test_db.rows("select id from delivery where tag is not null") == [["3"]]
