@@ -13,6 +13,7 @@ import ./callers
 import ./courier
 import ./database
 import ./deliveries
+import ./delivery_routes
 import ./list_settings
 import ./moderation
 import ./moderators { admin_role }
@@ -42,7 +43,7 @@ claim never uses deliveries.advance except [courier.begin, courier.save, returns
 claim never uses returns.end_delivery except [returns.take_in]
 
 // A post is only resent when a moderator asks.
-claim never uses deliveries.resend_failed except [moderation.resend]
+claim never uses moderation.resend_failed except [moderation.resend]
 claim never uses moderation.resend except [moderation.add_routes]
 
 // Only /inbound makes a post, so returned mail never becomes one.
@@ -55,8 +56,8 @@ claim never uses Db.write except [
   deliveries.save_answer,
   deliveries.add_all,
   deliveries.advance,
-  deliveries.review,
-  deliveries.resend_failed,
+  delivery_routes.review,
+  moderation.resend_failed,
   posts.hold,
   returns.keep,
   moderation.decide,
@@ -71,7 +72,7 @@ fn add_routes(edit router: http.Router<Text>) {
   subscribers.add_routes(edit router)
   posts.add_routes(edit router)
   moderation.add_routes(edit router)
-  deliveries.add_routes(edit router)
+  delivery_routes.add_routes(edit router)
   returns.add_routes(edit router)
   router.health("/healthz", () => true)
 }

@@ -6,9 +6,11 @@ import server/db { Tx }
 import server/http
 import server/tables { Shared }
 import server/verbs { Verbs }
-import ./deliveries
+import ./deliveries { Delivery }
+import ./list_settings
 import ./moderators { Moderator }
 import ./posts { Post, Status }
+import ./subscribers { Subscriber }
 
 pub fn add_routes(edit router: http.Router<Text>) {
   router.change("POST /posts/:id/approve", approve)
@@ -42,7 +44,7 @@ data Resent is Json { resent: Int }
 // An approval is final, so the post needs no lock.
 fn resend(moderator: Moderator, edit tx: Tx, id: Int) -> Resent {
   // Only the post that was named is resent, if it's approved, and in the caller's name.
-  claim before deliveries.resend_failed(by, _, post_id) {
+  claim before resend_failed(by, _, post_id) {
     by.id == moderator.id
       and post_id == id
       and last Tx.find<Post, sql.Writable<Post, sql.Everyone>, Int>(_, _, id) returned some(found)
@@ -51,9 +53,7 @@ fn resend(moderator: Moderator, edit tx: Tx, id: Int) -> Resent {
 
   // That's done once, and the answer is its count.
   claim if succeeds {
-    deliveries.resend_failed.calls.size == 1
-      and last deliveries.resend_failed returned count
-      and result.resent == count
+    resend_failed.calls.size == 1 and last resend_failed returned count and result.resent == count
   }
 
   post = error.found(tx.find<Post>(Post.rows(), id))
@@ -61,5 +61,26 @@ fn resend(moderator: Moderator, edit tx: Tx, id: Int) -> Resent {
     fail error.conflict("That post is {post.status}.", code: "not_approved")
   }
 
-  Resent { resent: deliveries.resend_failed(moderator, edit tx, id) }
+  Resent { resent: resend_failed(moderator, edit tx, id) }
+}
+
+// Puts a post's failed copies back in the queue, as a review's `resend` would, and returns how
+// many. A copy that the courier would only skip is left, so that it can be resent after a
+// reinstatement.
+fn resend_failed(moderator: Moderator, edit tx: Tx, post_id: Int) -> Int {
+  // They're locked in order, to avoid deadlocks. One that someone else has just queued no longer
+  // matches once its lock is free, and is left out.
+  tx.execute_and_count("""
+    update {Delivery.rows()} set
+      status = 'waiting', deferrals = 0, due_at = now(),
+      reviewed_by = {moderator.id}, reviewed_attempt = attempts
+    where id in (
+      select delivery.id from {Delivery.rows()}
+      where delivery.post_id = {post_id} and delivery.status in ('refused', 'given_up')
+        and delivery.subscriber_id in (
+          select subscriber.id from {Subscriber.rows()}
+          where subscriber.status = 'active'
+            and subscriber.bounce_score < {list_settings.get().bounce_threshold})
+      order by delivery.id for no key update)
+    """)
 }
