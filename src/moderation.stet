@@ -44,8 +44,8 @@ data Resent is Json { resent: Int }
 // An approval is final, so the post needs no lock.
 fn resend(moderator: Moderator, edit tx: Tx, id: Int) -> Resent {
   // Only the post that was named is resent, if it's approved, and in the caller's name.
-  claim before resend_failed(by, _, post_id) {
-    by.id == moderator.id
+  claim before resend_failed(_, post_id, by) {
+    by == moderator.id
       and post_id == id
       and last Tx.find<Post, sql.Writable<Post, sql.Everyone>, Int>(_, _, id) returned some(found)
       and found.status is :approved
@@ -61,19 +61,22 @@ fn resend(moderator: Moderator, edit tx: Tx, id: Int) -> Resent {
     fail error.conflict("That post is {post.status}.", code: "not_approved")
   }
 
-  Resent { resent: resend_failed(moderator, edit tx, id) }
+  Resent { resent: resend_failed(edit tx, id, moderator.id) }
 }
 
 // Puts a post's failed copies back in the queue, as a review's `resend` would, and returns how
 // many. A copy that the courier would only skip is left, so that it can be resent after a
 // reinstatement.
-fn resend_failed(moderator: Moderator, edit tx: Tx, post_id: Int) -> Int {
+//
+// This repeats a step of `Progress.after` in SQL, for speed: it's one statement for hundreds of
+// copies, where the proved step would read and save each. moderation.tests fails if the two differ.
+fn resend_failed(edit tx: Tx, post_id: Int, moderator_id: Str) -> Int {
   // They're locked in order, to avoid deadlocks. One that someone else has just queued no longer
   // matches once its lock is free, and is left out.
   tx.execute_and_count("""
     update {Delivery.rows()} set
       status = 'waiting', deferrals = 0, due_at = now(),
-      reviewed_by = {moderator.id}, reviewed_attempt = attempts
+      reviewed_by = {moderator_id}, reviewed_attempt = attempts
     where id in (
       select delivery.id from {Delivery.rows()}
       where delivery.post_id = {post_id} and delivery.status in ('refused', 'given_up')

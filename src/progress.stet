@@ -147,7 +147,6 @@ pub fn Progress.after(self, event: Event, now: Moment) -> Progress? {
     (:sending, :end(:deferred)) => @deferred(now)
     (:in_review, :review(:confirm)) => @ended_as(:confirmed)
     (:in_review, :review(:drop)) => @ended_as(:dropped)
-    // `moderation.resend_failed` takes this step in SQL, so change the two together.
     (:in_review | :given_up | :refused, :review(:resend)) => {
       Progress { ..self, status: :waiting, deferrals: 0, due_at: now }
     }

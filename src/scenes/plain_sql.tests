@@ -71,12 +71,17 @@ pub fn keep_report(id: Int, effect: Str) -> sql.Statement {
 }
 
 // Adds a subscriber and their delivery of post 1, which both get this id, and takes it to a status.
-pub fn add_delivery(id: Int, status: Status) {
+// On the way, it's first deferred that many times.
+pub fn add_delivery(id: Int, status: Status, deferrals: Int = 0) {
   address = "{id}@example.com"
   expect broken_rule([
     "insert into subscriber (id, address) values ({id}, {address})",
     "insert into delivery (id, post_id, subscriber_id) values ({id}, 1, {id})",
   ]) == ""
+
+  for _ in 0..deferrals {
+    expect move(id, :waiting, :sending) == "" and move(id, :sending, :waiting) == ""
+  }
 
   path: List<Status> = match status {
     :waiting => []
