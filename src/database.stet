@@ -1,15 +1,19 @@
-// The tables, and the rules that the database keeps whichever route or job writes to them.
+// The migrations, in the order that they run. To learn what the database allows today, read
+// rules_in_force.stet.
 import server/db
 import server/db_rules
 import server/idempotency_sql
 import server/jobs_sql
 import server/members_sql
 import server/session_sql
+import ./dropped_rules
+import ./rules_in_force
 
 pub type Migrations {}
 
 // At startup the server runs any of these that it hasn't run before. To change a table, add a step
-// at the end, and never edit one that has run.
+// at the end, and never edit one that has run. A new rule comes before the drop of the one that it
+// replaces, so that no write goes unchecked in between.
 pub Migrations is db.Schema {
   steps = [
     db.app_id("e36da45f6ef3b48e"),
@@ -51,7 +55,7 @@ pub Migrations is db.Schema {
           add constraint decided_by_a_moderator check ((status = 'held') = (decided_by is null))
         """,
     ),
-    db_rules.on_update("decision_is_final", "post", "old.status = 'held'"),
+    rules_in_force.decision_is_final,
     db.step(
       "create_delivery",
       """
@@ -68,11 +72,7 @@ pub Migrations is db.Schema {
         create index delivery_by_status on delivery (status, id)
         """,
     ),
-    db_rules.on_insert(
-      "only_approved_posts",
-      "delivery",
-      "exists (select 1 from post where post.id = new.post_id and post.status = 'approved')",
-    ),
+    rules_in_force.only_approved_posts,
     jobs_sql.create_calls_table,
     db.step(
       "add_delivery_attempts",
@@ -84,13 +84,7 @@ pub Migrations is db.Schema {
           where status = 'sending'
         """,
     ),
-
-    // This is replaced by `delivery_follows_its_steps_v3` and `coming_back_needs_a_report`.
-    db_rules.on_update(
-      "accepted_is_final",
-      "delivery",
-      "old.status <> 'accepted' or new.status = 'accepted'",
-    ),
+    dropped_rules.accepted_is_final,
     db.step(
       "add_delivery_review",
       "alter table delivery add column reviewed_by text references st_member",
@@ -98,63 +92,12 @@ pub Migrations is db.Schema {
 
     // `reviewed_by` stays after a resend, so a decision also says which attempt it's about.
     db.step("add_reviewed_attempt", "alter table delivery add column reviewed_attempt bigint"),
-
-    // A second delivery of a post, or one of an unapproved post, can't be made out of another row.
-    db_rules.on_delete("delivery_is_kept", "delivery", "false"),
-    db_rules.on_update(
-      "delivery_keeps_its_post_and_subscriber",
-      "delivery",
-      "new.post_id = old.post_id and new.subscriber_id = old.subscriber_id",
-    ),
-    db_rules.on_insert(
-      "delivery_starts_waiting",
-      "delivery",
-      """
-        new.status = 'waiting' and new.attempts = 0 and new.deferrals = 0
-        and new.reviewed_attempt is null
-        """,
-    ),
-
-    // This is replaced by `delivery_follows_its_steps_v2`.
-    db_rules.on_update(
-      "delivery_follows_its_steps",
-      "delivery",
-      """
-        new.status = old.status or case old.status
-          when 'waiting' then new.status in ('sending', 'skipped')
-          when 'sending' then new.status in ('accepted', 'bounced', 'in_review', 'waiting', 'given_up')
-          when 'in_review' then new.status in ('confirmed', 'dropped', 'waiting')
-          when 'given_up' then new.status = 'waiting'
-          else false end
-        """,
-    ),
-
-    // So an attempt that was cut short can't simply be put back in the queue.
-    db_rules.on_update(
-      "attempts_and_deferrals_are_counted",
-      "delivery",
-      """
-        new.attempts = old.attempts + case
-          when old.status <> 'sending' and new.status = 'sending' then 1
-          else 0 end
-        and new.deferrals = case
-          when old.status = 'sending' and new.status in ('waiting', 'given_up') then old.deferrals + 1
-          when old.status <> 'waiting' and new.status = 'waiting' then 0
-          else old.deferrals end
-        """,
-    ),
-
-    // This is replaced by `review_needs_a_moderator_v2`.
-    db_rules.on_update(
-      "review_needs_a_moderator",
-      "delivery",
-      """
-        case when old.status in ('in_review', 'given_up') and new.status <> old.status
-          then new.reviewed_by is not null and new.reviewed_attempt = old.attempts
-          else (new.reviewed_by, new.reviewed_attempt)
-            is not distinct from (old.reviewed_by, old.reviewed_attempt) end
-        """,
-    ),
+    rules_in_force.delivery_is_kept,
+    rules_in_force.delivery_keeps_its_post_and_subscriber,
+    rules_in_force.delivery_starts_waiting,
+    dropped_rules.delivery_follows_its_steps,
+    rules_in_force.attempts_and_deferrals_are_counted,
+    dropped_rules.review_needs_a_moderator,
 
     // `reinstated_by` stays too, so the count is what shows that a reinstatement is a new one.
     db.step(
@@ -165,20 +108,11 @@ pub Migrations is db.Schema {
           add column reinstated_by text references st_member
         """,
     ),
-    db_rules.on_update(
-      "reinstating_needs_a_moderator",
-      "subscriber",
-      """
-        case when old.status <> 'active' and new.status = 'active'
-          then new.reinstated_by is not null and new.reinstatements = old.reinstatements + 1
-            and new.bounce_score = 0
-          else new.reinstatements = old.reinstatements end
-        """,
-    ),
+    rules_in_force.reinstating_needs_a_moderator,
 
-    // Each bounced delivery is a point, until a reinstatement forgives it. The rule counts them by
-    // `is_bounce`, since one that read `status` would be checked at every step of every delivery.
-    // A generated column would do, but can't be added while a server is running.
+    // The rule on scores counts bounces by `is_bounce`, since one that read `status` would be
+    // checked at every step of every delivery. A generated column would do, but can't be added
+    // while a server is running.
     db.step(
       "add_is_bounce",
       """
@@ -200,52 +134,14 @@ pub Migrations is db.Schema {
         ) - bounce_score
         """,
     ),
+    dropped_rules.score_counts_the_bounces,
+    rules_in_force.only_reinstating_forgives,
+    rules_in_force.subscriber_starts_clean,
 
-    // This is replaced by `score_counts_the_bounces_v2`.
-    db_rules.always(
-      "score_counts_the_bounces",
-      "subscriber",
-      """
-        bounce_score + forgiven_bounces
-          = (select count(*) from delivery where subscriber_id = subscriber.id and is_bounce)
-        """,
-    ),
-    db_rules.on_update(
-      "only_reinstating_forgives",
-      "subscriber",
-      "new.forgiven_bounces = old.forgiven_bounces or new.reinstatements > old.reinstatements",
-    ),
-    db_rules.on_insert("subscriber_starts_clean", "subscriber", "new.bounce_score = 0"),
-
-    // These two add the status `refused`. Each comes before the drop of the rule that it replaces,
-    // so that no write goes unchecked in between.
-    db_rules.on_update(
-      "review_needs_a_moderator_v2",
-      "delivery",
-      """
-        case when old.status in ('in_review', 'given_up', 'refused') and new.status <> old.status
-          then new.reviewed_by is not null and new.reviewed_attempt = old.attempts
-          else (new.reviewed_by, new.reviewed_attempt)
-            is not distinct from (old.reviewed_by, old.reviewed_attempt) end
-        """,
-    ),
+    // These add the status `refused`.
+    dropped_rules.review_needs_a_moderator_v2,
     db_rules.drop("review_needs_a_moderator"),
-
-    // This and `review_needs_a_moderator_v2` are each replaced by a `_v3`.
-    db_rules.on_update(
-      "delivery_follows_its_steps_v2",
-      "delivery",
-      """
-        new.status = old.status or case old.status
-          when 'waiting' then new.status in ('sending', 'skipped')
-          when 'sending' then new.status in
-            ('accepted', 'bounced', 'refused', 'in_review', 'waiting', 'given_up')
-          when 'in_review' then new.status in ('confirmed', 'dropped', 'waiting')
-          when 'given_up' then new.status = 'waiting'
-          when 'refused' then new.status = 'waiting'
-          else false end
-        """,
-    ),
+    dropped_rules.delivery_follows_its_steps_v2,
     db_rules.drop("delivery_follows_its_steps"),
     db.step(
       "add_delivery_tag",
@@ -254,11 +150,7 @@ pub Migrations is db.Schema {
         create unique index delivery_by_tag on delivery (tag) where tag is not null
         """,
     ),
-    db_rules.on_update(
-      "delivery_keeps_its_tag",
-      "delivery",
-      "old.tag is null or new.tag = old.tag",
-    ),
+    rules_in_force.delivery_keeps_its_tag,
 
     // A report with the effect `bounced` or `returned` is what gave its delivery that status.
     db.step(
@@ -277,78 +169,15 @@ pub Migrations is db.Schema {
           where effect in ('bounced', 'returned')
         """,
     ),
+    rules_in_force.coming_back_needs_a_report,
+    rules_in_force.report_has_its_effect,
+    rules_in_force.returned_mail_is_final,
+    rules_in_force.deciding_report_is_kept,
 
-    // By these two, the report and the step that it leads to are saved together or not at all.
-    // They're triggers of our own, since db_rules would check a subquery at every step of every
-    // delivery, and such rules halved the speed of sending. 23R01 is its code for a broken rule.
-    db.step(
-      "coming_back_needs_a_report",
-      """
-        create function coming_back_needs_a_report() returns trigger language plpgsql as $$ begin
-          if exists (select 1 from returned_mail where delivery_id = new.id and effect = new.status)
-            then return null; end if;
-          raise 'it would break the rule %', tg_name using errcode = '23R01', constraint = tg_name;
-        end $$;
-        create constraint trigger coming_back_needs_a_report
-          after update of status on delivery initially deferred for each row
-          when (old.status not in ('sending', new.status) and new.status in ('bounced', 'returned'))
-          execute function coming_back_needs_a_report()
-        """,
-    ),
-    db.step(
-      "report_has_its_effect",
-      """
-        create function report_has_its_effect() returns trigger language plpgsql as $$ begin
-          if exists (select 1 from delivery where id = new.delivery_id and status = new.effect)
-            then return null; end if;
-          raise 'it would break the rule %', tg_name using errcode = '23R01', constraint = tg_name;
-        end $$;
-        create constraint trigger report_has_its_effect
-          after insert on returned_mail initially deferred for each row
-          when (new.effect in ('bounced', 'returned'))
-          execute function report_has_its_effect()
-        """,
-    ),
-    db_rules.on_update("returned_mail_is_final", "returned_mail", "false"),
-    db_rules.on_delete(
-      "deciding_report_is_kept",
-      "returned_mail",
-      "old.effect not in ('bounced', 'returned')",
-    ),
-
-    // These two let a report end a delivery that the relay may have taken.
-    db_rules.on_update(
-      "review_needs_a_moderator_v3",
-      "delivery",
-      """
-        case when old.status in ('in_review', 'given_up', 'refused')
-            and new.status not in (old.status, 'bounced', 'returned')
-          then new.reviewed_by is not null and new.reviewed_attempt = old.attempts
-          else (new.reviewed_by, new.reviewed_attempt)
-            is not distinct from (old.reviewed_by, old.reviewed_attempt) end
-        """,
-    ),
+    // These let a report end a delivery that the relay may have taken.
+    rules_in_force.review_needs_a_moderator_v3,
     db_rules.drop("review_needs_a_moderator_v2"),
-
-    // Any status that isn't on the left is final.
-    db_rules.on_update(
-      "delivery_follows_its_steps_v3",
-      "delivery",
-      """
-        new.status = old.status or case old.status
-          when 'waiting' then new.status in ('sending', 'skipped')
-          when 'sending' then new.status in
-            ('accepted', 'bounced', 'refused', 'in_review', 'waiting', 'given_up')
-          when 'in_review' then new.status in
-            ('confirmed', 'dropped', 'waiting', 'bounced', 'returned')
-          when 'accepted' then new.status in ('bounced', 'returned')
-          when 'confirmed' then new.status in ('bounced', 'returned')
-          when 'dropped' then new.status in ('bounced', 'returned')
-          when 'given_up' then new.status = 'waiting'
-          when 'refused' then new.status = 'waiting'
-          else false end
-        """,
-    ),
+    rules_in_force.delivery_follows_its_steps_v3,
     db_rules.drop("delivery_follows_its_steps_v2"),
     db_rules.drop("accepted_is_final"),
 
@@ -363,69 +192,10 @@ pub Migrations is db.Schema {
           add constraint only_a_bounce_is_forgiven check (status = 'bounced' or not is_forgiven)
         """,
     ),
-
-    // These two are triggers for speed as well. A build from before tags doesn't note the count,
-    // but no report can reach a copy that has no tag.
-    db.step(
-      "attempt_notes_the_reinstatements",
-      """
-        create function attempt_notes_the_reinstatements() returns trigger language plpgsql as $$ begin
-          if old.status <> 'sending' and new.status = 'sending' and new.reinstatements_seen
-              = (select reinstatements from subscriber where id = new.subscriber_id)
-            then return null; end if;
-          raise 'it would break the rule %', tg_name using errcode = '23R01', constraint = tg_name;
-        end $$;
-        create constraint trigger attempt_notes_the_reinstatements
-          after update of status, reinstatements_seen on delivery for each row
-          when (new.reinstatements_seen <> old.reinstatements_seen
-            or (old.status <> 'sending' and new.status = 'sending' and new.tag is not null))
-          execute function attempt_notes_the_reinstatements()
-        """,
-    ),
-    db.step(
-      "reinstatement_forgives_a_report",
-      """
-        create function reinstatement_forgives_a_report() returns trigger language plpgsql as $$ begin
-          if old.status not in ('sending', 'bounced') and new.is_forgiven = (old.reinstatements_seen
-              < (select reinstatements from subscriber where id = new.subscriber_id))
-            then return null; end if;
-          raise 'it would break the rule %', tg_name using errcode = '23R01', constraint = tg_name;
-        end $$;
-        create constraint trigger reinstatement_forgives_a_report
-          after update of status, is_forgiven on delivery for each row
-          when (new.is_forgiven <> old.is_forgiven
-            or (old.status not in ('sending', 'bounced') and new.status = 'bounced'))
-          execute function reinstatement_forgives_a_report()
-        """,
-    ),
-    db_rules.always(
-      "score_counts_the_bounces_v2",
-      "subscriber",
-      """
-        bounce_score + forgiven_bounces = (
-          select count(*) from delivery
-          where subscriber_id = subscriber.id and is_bounce and not is_forgiven)
-        """,
-    ),
+    rules_in_force.attempt_notes_the_reinstatements,
+    rules_in_force.reinstatement_forgives_a_report,
+    rules_in_force.score_counts_the_bounces_v2,
     db_rules.drop("score_counts_the_bounces"),
-
-    // The library lets an admin disable anyone with a lower role, so each admin's is one more than
-    // the last one's. The lock keeps two servers that start together from giving the same role.
-    // Members' ids are in the order that they joined.
-    db.step(
-      "rank_admins",
-      """
-        create function rank_new_admin() returns trigger language plpgsql as $$ begin
-          perform pg_advisory_xact_lock(hashtext('rank_new_admin'));
-          new.role := (select coalesce(max(role), 0) + 1 from st_member);
-          return new;
-        end $$;
-        create trigger rank_new_admin before insert on st_member for each row
-          when (new.role > 0) execute function rank_new_admin();
-        update st_member set role = (
-          select count(*) from st_member admin where admin.role > 0 and admin.id <= st_member.id)
-        where role > 0
-        """,
-    ),
+    rules_in_force.rank_admins,
   ]
 }
