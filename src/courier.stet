@@ -33,76 +33,27 @@ pub fn run(through: mail.Relay) {
 
 data Envelope { sender: smtp.Address, recipient: smtp.Address, message: List<u8> }
 
+// An attempt that's been saved as begun, with its delivery as it was saved.
+data Attempt { delivery: Delivery, subscriber: Subscriber }
+
 // Returns what to send, or none if nothing is to be sent now.
 fn begin(edit tx: Tx, delivery: Delivery, _was_cut_short: Bool) -> Envelope? {
-  // A copy only leaves on its turn, and once the start of its attempt is in this transaction.
-  claim if succeeds and result is not none {
-    delivery.progress.status is not :sending
-      and last turn(_, _, _) returned :start
-      and deliveries.advance(_, delivery, :start, _) returned _
-  }
-
-  // The recipient is this delivery's subscriber, who isn't suspended, hasn't left and is below the
-  // threshold.
-  claim if succeeds and result is some(envelope) {
-    last lock_subscriber(_, delivery) returned locked
-      and envelope.recipient.as_str() == locked.address
-      and locked.standing.status is :active
-      and any list_settings.get() returned list {
-        locked.standing.bounce_score < list.bounce_threshold
-      }
-  }
-
-  // The sender is the bounce address, with the tag that's saved for this delivery.
-  claim if succeeds and result is some(envelope) {
-    last deliveries.advance(_, delivery, :start, _) returned started
-      and started.tag is some(tag)
-      and any list_settings.get() returned list {
-        return_address.with_tag(list.bounce_address, tag) == some(envelope.sender)
-      }
-  }
-
-  // The message is this delivery's post, which has been approved.
-  claim if succeeds and result is some(envelope) {
-    last find_post(_, delivery) returned stored
-      and stored.status is :approved
-      and envelope.message == stored.message
-  }
-
-  // Beginning an attempt never changes a score. It only suspends someone who's at the threshold.
-  claim before save_standing(_, was, saved) {
-    saved.bounce_score == was.standing.bounce_score
-      and last lock_subscriber(_, delivery) returned was
-      and is_status_due(was.standing, saved)
-  }
-
   // An attempt that was cut short is saved as unknown, and any other delivery gets its turn.
-  claim before deliveries.advance(_, moved, event, _) {
-    moved == delivery
-      and (if delivery.progress.status is :sending {
-        event is :end(:unknown)
-      } else {
-        last turn(_, _, _) returned event
-      })
+  claim before save(_, found, answer) {
+    delivery.progress.status is :sending and found == some(delivery) and answer.outcome is :unknown
   }
 
-  // The reinstatements that an attempt notes are those of its own subscriber.
-  claim before deliveries.advance(_, _, _, subscriber) {
-    last lock_subscriber(_, delivery) returned subscriber
-  }
+  claim before take_turn(_, due) { delivery.progress.status is not :sending and due == delivery }
 
-  claim if succeeds { save_standing called and deliveries.advance returned _ }
-
-  // Someone in good standing is never skipped.
-  claim before deliveries.advance(_, _, event, _) {
-    if event is :skip {
-      last save_standing(_, _, saved) returned _ and saved.status is not :active
-    }
-  }
-
-  // An attempt that's saved as begun has something to send.
+  // A copy leaves exactly when its turn starts an attempt, and it's that attempt's copy.
   claim if succeeds {
-    (result is not none) == deliveries.advance(_, _, :start, _) called
+    if result is some(envelope) {
+      take_turn.calls.size == 1
+        and last take_turn returned some(attempt)
+        and last envelope_for(_, attempt) returned envelope
+    } else {
+      save returned _ or (take_turn.calls.size == 1 and last take_turn returned none)
+    }
   }
 
   // An attempt began and its answer was never saved, as after a crash. The row itself says so,
@@ -112,25 +63,53 @@ fn begin(edit tx: Tx, delivery: Delivery, _was_cut_short: Bool) -> Envelope? {
     return none
   }
 
-  list = list_settings.get()
-  threshold = list.bounce_threshold
+  attempt = try take_turn(edit tx, delivery)
+  envelope_for(edit tx, attempt)
+}
+
+// Starts, postpones or skips a delivery that's waiting. Returns the attempt, if one was started.
+fn take_turn(edit tx: Tx, delivery: Delivery) -> Attempt? {
+  // A turn never changes a score. It only suspends someone who's at the threshold.
+  claim before save_standing(_, was, saved) {
+    saved.bounce_score == was.standing.bounce_score
+      and last lock_subscriber(_, delivery) returned was
+      and is_status_due(was.standing, saved)
+  }
+
+  // The delivery takes the step that `turn` chose, and someone in good standing is never skipped.
+  claim before deliveries.advance(_, moved, event, subscriber) {
+    moved == delivery
+      and last turn(_, _, _) returned event
+      and last lock_subscriber(_, delivery) returned subscriber
+      and (if event is :skip {
+        last save_standing(_, _, saved) returned _ and saved.status is not :active
+      })
+  }
+
+  // Both are saved, and any attempt that's saved as begun is returned.
+  claim if succeeds {
+    save_standing called
+      and deliveries.advance returned _
+      and (result is not none) == deliveries.advance(_, _, :start, _) called
+  }
+
+  // It's of this delivery's post, to its subscriber, who is active and below the threshold.
+  claim if succeeds and result is some(attempt) {
+    last deliveries.advance(_, delivery, :start, attempt.subscriber) returned attempt.delivery
+      and attempt.delivery.post_id == delivery.post_id
+      and attempt.subscriber.standing.status is :active
+      and any list_settings.get() returned list {
+        attempt.subscriber.standing.bounce_score < list.bounce_threshold
+      }
+  }
+
+  threshold = list_settings.get().bounce_threshold
   subscriber = lock_subscriber(edit tx, delivery)
   save_standing(edit tx, subscriber, subscriber.standing.held_to(threshold))
 
   event = turn(subscriber.standing, threshold, is_being_sent_to(edit tx, subscriber))
   advanced = deliveries.advance(edit tx, delivery, event, subscriber)
-  if event is not :start { return none }
-
-  post = find_post(edit tx, delivery)
-  if post.status is not :approved { panic("only an approved post has deliveries") }
-
-  tag = advanced.tag else panic("an attempt has a tag")
-  Envelope {
-    sender: return_address.with_tag(list.bounce_address, tag)
-      else panic("its length was checked at startup"),
-    recipient: smtp.Address.parse(subscriber.address) else panic("it was checked as they joined"),
-    message: post.message,
-  }
+  if event is :start { Attempt { delivery: advanced, subscriber } } else { none }
 }
 
 // Decides what happens to a delivery that's due. A subscriber is sent one copy at a time, or a
@@ -146,6 +125,36 @@ fn turn(standing: Standing, threshold: Threshold, is_busy: Bool) -> Event {
 
   if standing.held_to(threshold).status is not :active { return :skip }
   if is_busy { :postpone } else { :start }
+}
+
+fn envelope_for(edit tx: Tx, attempt: Attempt) -> Envelope {
+  // It's to the attempt's subscriber, from the bounce address with its delivery's tag.
+  claim if succeeds {
+    result.recipient.as_str() == attempt.subscriber.address
+      and attempt.delivery.tag is some(tag)
+      and any list_settings.get() returned list {
+        return_address.with_tag(list.bounce_address, tag) == some(result.sender)
+      }
+  }
+
+  // The message is that delivery's post, which has been approved.
+  claim if succeeds {
+    last find_post(_, attempt.delivery) returned stored
+      and stored.status is :approved
+      and result.message == stored.message
+  }
+
+  post = find_post(edit tx, attempt.delivery)
+  if post.status is not :approved { panic("only an approved post has deliveries") }
+
+  tag = attempt.delivery.tag else panic("an attempt has a tag")
+  Envelope {
+    sender: return_address.with_tag(list_settings.get().bounce_address, tag)
+      else panic("its length was checked at startup"),
+    recipient: smtp.Address.parse(attempt.subscriber.address)
+      else panic("it was checked as they joined"),
+    message: post.message,
+  }
 }
 
 fn send(through: mail.Relay, envelope: Envelope) -> Answer {
@@ -183,8 +192,10 @@ fn save(edit tx: Tx, found: Delivery?, answer: Answer) {
   }
 
   // The delivery is moved on by that same outcome.
-  claim before deliveries.advance(_, moved, event, _) {
-    found == some(moved) and event == :end(answer.outcome)
+  claim before deliveries.advance(_, moved, event, subscriber) {
+    found == some(moved)
+      and event == :end(answer.outcome)
+      and last lock_subscriber(_, moved) returned subscriber
   }
 
   // Neither is saved without the other, and a bounce is counted once.

@@ -30,16 +30,17 @@ claim before mail.Session.send_raw(_, _, recipients, _, _) { recipients.size == 
 // someone or move a delivery on.
 claim never uses relay.send except [courier.send]
 claim never uses courier.begin except [courier.run]
+claim never uses courier.take_turn except [courier.begin]
 claim never uses courier.send except [courier.run]
 claim never uses courier.save except [courier.run]
 
 claim never uses subscribers.save_standing except [
-  courier.begin,
+  courier.take_turn,
   courier.save,
   returns.end_delivery,
 ]
 
-claim never uses deliveries.advance except [courier.begin, courier.save, returns.end_delivery]
+claim never uses deliveries.advance except [courier.take_turn, courier.save, returns.end_delivery]
 claim never uses returns.end_delivery except [returns.take_in]
 
 // A post is only resent when a moderator asks.
