@@ -28,14 +28,6 @@ pub fn Refusal.is_about_mailbox(self) -> Bool {
     result == (@answers_recipient and (@code == 550 or @code == 551 or @code == 553))
   }
 
-  // I'm never blamed when the relay's code blames itself, the protocol, the post or a policy.
-  claim if status_code(@text) is some(status) and result {
-    not (status.starts_with("5.3.")
-      or status.starts_with("5.5.")
-      or status.starts_with("5.6.")
-      or status.starts_with("5.7."))
-  }
-
   match status_code(@text) {
     some(status) => is_mailbox_code(status)
     none => @answers_recipient and @code is 550 | 551 | 553
@@ -50,4 +42,16 @@ pub fn status_code(text: Str) -> Str? {
 
 fn is_number(text: Str) -> Bool {
   not text.is_empty() and text.bytes.all(byte => byte.is_digit())
+}
+
+// This follows from the claims on `is_about_mailbox`, but would fail if a harmful code were added
+// both to them and to the list.
+pub proof fn nobody_is_blamed_for_the_relay(refusal: Refusal) {
+  // I'm never blamed when the relay's code blames itself, the protocol, the post or a policy.
+  claim if status_code(refusal.text) is some(status) and refusal.is_about_mailbox() {
+    not (status.starts_with("5.3.")
+      or status.starts_with("5.5.")
+      or status.starts_with("5.6.")
+      or status.starts_with("5.7."))
+  }
 }

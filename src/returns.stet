@@ -127,13 +127,6 @@ fn effect_of(status: Status?, found: Report?) -> Effect {
         | "5.4.4")
   }
 
-  // I'm never blamed for passing trouble, for a policy, or twice for one copy.
-  claim if result is :bounced and found is some(said) {
-    said.status.starts_with("5.")
-      and not said.status.starts_with("5.7.")
-      and status is not some(:bounced | :returned)
-  }
-
   delivery_status = status else return :unmatched
   said = found else return :unread
   if not said.has_failed { return :ignored }
@@ -213,4 +206,15 @@ fn list_returns(
 fn download_message(_: Moderator, edit tx: Tx, id: Int) -> http.Response {
   bytes = tx.one<List<u8>>("select message from {ReturnedMail.rows()} where id = {id}")
   http.download("return-{id}.eml", error.found(bytes))
+}
+
+// This follows from the claims on `effect_of`, but would fail if a harmful case were added both to
+// them and to the code.
+pub proof fn nobody_is_blamed_unfairly(status: Status?, said: Report) {
+  // I'm never blamed for passing trouble, for a policy, or twice for one copy.
+  claim if effect_of(status, said) is :bounced {
+    said.status.starts_with("5.")
+      and not said.status.starts_with("5.7.")
+      and status is not some(:bounced | :returned)
+  }
 }
