@@ -11,7 +11,7 @@ pub fn label_in(headers: mime.Headers) -> Label {
   label_of((name else "").trim().lower_ascii())
 }
 
-fn label_of(name: Str) -> Label {
+fn label_of(take name: Text) -> Label {
   match name {
     "" => :absent
     // No charset has this name. Earlier builds held a mail that has it beside an undecodable label,
